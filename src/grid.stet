@@ -1,0 +1,39 @@
+// Places on a sheet of paper. The forest and the sheet below it are the same size.
+
+pub const width = 24
+pub const height = 9
+
+pub type Column = Int where 0 <= it < width
+pub type Row = Int where 0 <= it < height
+pub data Spot { column: Column, row: Row }
+
+// A distance in cells, to the right and downward.
+pub data Offset { columns: Int, rows: Int }
+  where -width < columns < width and -height < rows < height
+
+pub table Direction | offset: Offset {
+  up                | Offset { columns: 0, rows: -1 }
+  down              | Offset { columns: 0, rows: 1 }
+  left              | Offset { columns: -1, rows: 0 }
+  right             | Offset { columns: 1, rows: 0 }
+}
+
+// Every spot, in reading order.
+pub fn spots() -> List<Spot> {
+  claim every spot: Spot { result.has(spot) }
+
+  all = List.filled_by(width * height, index => Spot { column: index % width, row: index / width })
+  prove every spot: Spot { all[spot.row * width + spot.column] == spot }
+  all
+}
+
+// Returns none if that's off the sheet.
+pub fn Spot.moved(self, offset: Offset) -> Spot? {
+  Spot { column: try Column.of(@column + offset.columns), row: try Row.of(@row + offset.rows) }
+}
+
+pub fn Spot.mirrored(self) -> Spot { Spot { column: width - 1 - @column, row: @row } }
+
+pub fn Spot.touches_frame(self) -> Bool {
+  @column == 0 or @column == width - 1 or @row == 0 or @row == height - 1
+}

@@ -37,3 +37,14 @@ pub fn Spot.mirrored(self) -> Spot { Spot { column: width - 1 - @column, row: @r
 pub fn Spot.touches_frame(self) -> Bool {
   @column == 0 or @column == width - 1 or @row == 0 or @row == height - 1
 }
+
+// The spots that share a side with this one.
+pub fn Spot.neighbors(self) -> List<Spot> {
+  claim every other: Spot { result.has(other) == share_a_side(self, other) }
+
+  Direction.all.filter_map(direction => @moved(direction.offset))
+}
+
+pub spec fn share_a_side(a: Spot, b: Spot) -> Bool {
+  (a.column - b.column).abs() + (a.row - b.row).abs() == 1
+}

@@ -1,0 +1,141 @@
+// What comes out of the forest at a cut. Paper is joined along the sides of its cells, and never
+// by just a corner.
+import graph
+import ./grid { Spot, share_a_side }
+import ./sheet { Sheet }
+
+// `pieces` are in the order that they fall: the one that was snipped, and then those it let go.
+pub data Cut { forest: Sheet, pieces: List<Sheet> }
+
+// Whether no paper of `sheet` is joined to `part` from outside it.
+spec fn is_apart(part: Sheet, sheet: Sheet) -> Bool {
+  every inner: Spot {
+    every outer: Spot {
+      if part.has(inner) and share_a_side(inner, outer) and sheet.has(outer) { part.has(outer) }
+    }
+  }
+}
+
+// Whether nothing holds `part` up, neither the frame nor any other paper of `sheet`.
+spec fn is_loose(part: Sheet, sheet: Sheet) -> Bool {
+  is_apart(part, sheet) and every spot: Spot {
+    if part.has(spot) {
+      0 < spot.column < grid.width - 1 and 0 < spot.row < grid.height - 1
+    }
+  }
+}
+
+// Whether each cell that `before` has and `after` lacks is in exactly one of the pieces, with its
+// color, and nothing else has changed or is in a piece.
+pub spec fn accounts_for(before: Sheet, after: Sheet, pieces: [Sheet]) -> Bool {
+  every spot: Spot {
+    pieces.count(piece => piece.has(spot))
+        == (if before.has(spot) and not after.has(spot) { 1 } else { 0 })
+      and (not after.has(spot) or after.at(spot) == before.at(spot))
+      and every piece in pieces { not piece.has(spot) or piece.at(spot) == before.at(spot) }
+  }
+}
+
+// All the paper that's joined to any of `starts`.
+pub fn joined_to(sheet: Sheet, starts: [Spot]) -> Sheet {
+  require starts.all(start => sheet.has(start))
+  claim every spot: Spot {
+    if result.has(spot) { result.at(spot) == sheet.at(spot) }
+  }
+
+  claim every start in starts { result.has(start) }
+  claim is_apart(result, sheet)
+  claim every other: Sheet {
+    if is_apart(other, sheet) and not starts.any(start => other.has(start)) {
+      every spot: Spot { not (other.has(spot) and result.has(spot)) }
+    }
+  }
+
+  joined = graph.reachable(starts, spot => paper_beside(sheet, spot))
+  spec order = joined.keys()
+  prove every inner in order {
+    every outer: Spot {
+      if paper_beside(sheet, inner).has(outer) { joined.has(outer) }
+    }
+  }
+
+  prove is_chain(sheet, starts, order)
+  prove every other: Sheet {
+    if is_apart(other, sheet) and not starts.any(start => other.has(start)) {
+      every spot in order { not other.has(spot) }
+    }
+  } by {
+    chain_stays_out(sheet, starts, order, other, order.size)
+  }
+
+  Sheet.of(spot => if joined.has(spot) { sheet.at(spot) } else { none })
+}
+
+fn paper_beside(sheet: Sheet, spot: Spot) -> List<Spot> {
+  claim every next: Spot {
+    result.has(next) == (share_a_side(spot, next) and sheet.has(next))
+  }
+
+  spot.neighbors().filter(next => sheet.has(next))
+}
+
+// Whether each spot has paper, and is a start or beside an earlier spot.
+spec fn is_chain(sheet: Sheet, starts: [Spot], order: [Spot]) -> Bool {
+  every at, spot in order {
+    sheet.has(spot)
+      and (starts.has(spot) or any earlier in 0..at { share_a_side(spot, order[earlier]) })
+  }
+}
+
+// A chain that starts outside a separate part never gets into it.
+proof fn chain_stays_out(sheet: Sheet, starts: [Spot], order: [Spot], part: Sheet, count: Size) {
+  require is_chain(sheet, starts, order), count <= order.size
+  require is_apart(part, sheet), not starts.any(start => part.has(start))
+  claim every at in 0..count { not part.has(order[at]) }
+
+  if count > 0 { chain_stays_out(sheet, starts, order, part, count - 1) }
+}
+
+// Takes out the paper at `snipped`, and then whatever the frame no longer holds.
+pub fn cut(forest: Sheet, snipped: [Spot]) -> Cut {
+  claim accounts_for(forest, result.forest, result.pieces)
+  claim result.pieces.size >= 1 and every spot: Spot {
+    result.pieces[0].has(spot) == (snipped.has(spot) and forest.has(spot))
+  }
+
+  // No loose paper stays, and all that falls after the first piece is loose.
+  claim every part: Sheet {
+    if is_loose(part, forest.without(result.pieces[0])) {
+      every spot: Spot { not (part.has(spot) and result.forest.has(spot)) }
+    }
+  }
+
+  claim is_loose(
+    forest.without(result.pieces[0]).without(result.forest),
+    forest.without(result.pieces[0]),
+  )
+
+  first = Sheet.of(spot => if snipped.has(spot) { forest.at(spot) } else { none })
+  remaining = forest.without(first)
+  held = joined_to(remaining, remaining.spots().filter(spot => spot.touches_frame()))
+  Cut { forest: held, pieces: [first] + separate(remaining.without(held)) }
+}
+
+// Splits paper into the pieces that it would fall in, in reading order.
+fn separate(paper: Sheet) -> List<Sheet> {
+  claim accounts_for(paper, Sheet.blank(), result)
+
+  var pieces = List<Sheet>(), rest = paper
+  spots = paper.spots()
+  for done, spot in spots {
+    invariant accounts_for(paper, rest, pieces)
+    invariant every earlier in spots[..done] { not rest.has(earlier) }
+
+    if not rest.has(spot) { continue }
+    piece = joined_to(rest, [spot])
+    rest = rest.without(piece)
+    pieces.push(piece)
+  }
+
+  pieces
+}

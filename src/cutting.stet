@@ -115,7 +115,7 @@ pub fn cut(forest: Sheet, snipped: [Spot]) -> Cut {
     forest.without(result.pieces[0]),
   )
 
-  first = Sheet.of(spot => if snipped.has(spot) { forest.at(spot) } else { none })
+  first = forest.only(snipped)
   remaining = forest.without(first)
   held = joined_to(remaining, remaining.spots().filter(spot => spot.touches_frame()))
   Cut { forest: held, pieces: [first] + separate(remaining.without(held)) }

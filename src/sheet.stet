@@ -53,6 +53,14 @@ pub fn Sheet.spots(self) -> List<Spot> {
   grid.spots().filter(spot => @has(spot))
 }
 
+pub fn Sheet.only(self, kept: [Spot]) -> Sheet {
+  claim every spot: Spot {
+    result.at(spot) == if kept.has(spot) { @at(spot) } else { none }
+  }
+
+  Sheet.of(spot => if kept.has(spot) { @at(spot) } else { none })
+}
+
 pub fn Sheet.without(self, piece: Sheet) -> Sheet {
   claim every spot: Spot {
     result.at(spot) == if piece.has(spot) { none } else { @at(spot) }

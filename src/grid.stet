@@ -34,6 +34,8 @@ pub fn Spot.moved(self, offset: Offset) -> Spot? {
 
 pub fn Spot.mirrored(self) -> Spot { Spot { column: width - 1 - @column, row: @row } }
 
+pub fn Spot.is_on_far_edge(self) -> Bool { @column == width - 1 }
+
 pub fn Spot.touches_frame(self) -> Bool {
   @column == 0 or @column == width - 1 or @row == 0 or @row == height - 1
 }

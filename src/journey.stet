@@ -1,0 +1,153 @@
+// One trip through a page: out through the forest, and home across the offcuts.
+import ./crossing
+import ./cutting
+import ./draft
+import ./grid { Direction, Offset, Spot }
+import ./pages { Page }
+import ./paper { Paper }
+import ./scissors { Scissors }
+import ./sheet { Sheet }
+
+pub type Place =
+  | gate  // in the frame, just left of the forest
+  | above(Spot)
+  | below(Spot)
+  | soaked(Spot)
+  | fallen(Spot)  // where there was no ground to drop onto
+  | home
+
+pub type Journey {
+  pub readonly page: Frozen<Page>,
+  pub readonly forest: Sheet,
+  pub readonly offcuts: Sheet,
+  pub readonly place: Place,
+  pub readonly facing: Direction,
+  pub readonly snips: Size,
+}
+  // She's never inside the forest's paper, and below she only stands on grass or ice.
+  claim if @place is :above(spot) { not @forest.has(spot) }
+  claim if @place is :below(spot) { crossing.can_stand(@offcuts, spot) }
+
+// What a snip would do. `landings` has each of the cut's pieces as it would lie below.
+pub data Plan { cut: cutting.Cut, landings: List<Sheet> }
+
+// All that would land, as it would be seen from above.
+pub fn Plan.preview(self) -> Sheet {
+  claim every spot: Spot { result.has(spot) == @landings.any(piece => piece.has(spot)) }
+  claim every spot: Spot { result.at(spot) == top_paper(@landings, spot) }
+
+  var pile = Sheet.blank()
+  for done, piece in @landings {
+    invariant every spot: Spot {
+      pile.has(spot) == @landings[..done].any(earlier => earlier.has(spot))
+    }
+
+    invariant every spot: Spot { pile.at(spot) == top_paper(@landings[..done], spot) }
+
+    pile = pile.covered_by(piece)
+  }
+
+  pile
+}
+
+// The paper of the last piece that has any at this spot.
+spec fn top_paper(pieces: [Sheet], spot: Spot) -> Paper? {
+  last = try pieces.last()
+  if last.has(spot) { last.at(spot) } else { top_paper(pieces[..pieces.size - 1], spot) }
+}
+
+pub fn Journey.new(page: Page) -> Journey {
+  Journey {
+    page: Frozen.of(page),
+    forest: page.forest,
+    offcuts: Sheet.blank(),
+    place: :gate,
+    facing: :right,
+    snips: 0,
+  }
+}
+
+pub fn Journey.is_cutting(self) -> Bool { @place is :gate | :above(_) }
+
+// The gust that will blow once she has made `later` more snips.
+pub fn Journey.gust(self, later: Size = 0) -> Offset {
+  @page.gusts[(@snips + later) % @page.gusts.size]
+}
+
+// The spot in the forest that she's facing.
+fn Journey.ahead(self) -> Spot? {
+  match @place {
+    :gate => Spot { column: 0, row: @page.gate_row }
+    :above(spot) => spot.moved(@facing.offset)
+    else => none
+  }
+}
+
+// Returns none unless she's facing paper in the forest.
+pub fn Journey.plan(self, scissors: Scissors) -> Plan? {
+  claim (result is not none) == (@ahead() is some(spot) and @forest.has(spot))
+  claim if result is some(plan) {
+    cutting.accounts_for(@forest, plan.cut.forest, plan.cut.pieces)
+  }
+
+  // Every piece lands once, and whole.
+  claim if result is some(plan) {
+    plan.landings.size == plan.cut.pieces.size and every at, piece in plan.cut.pieces {
+      draft.is_carried(piece, draft.shift_of(piece, @gust()), plan.landings[at])
+    }
+  }
+
+  start = try @ahead()
+  if not @forest.has(start) { return none }
+  cut = cutting.cut(@forest, scissors.bite(@forest, start, @facing))
+  gust = @gust()
+  Plan { landings: cut.pieces.map(piece => draft.landing(piece, gust)), cut }
+}
+
+// Returns what was done, or none if there was nothing to cut.
+pub fn Journey.snip(edit self, scissors: Scissors) -> Plan? {
+  // What happens is what was planned, and so what the player was shown.
+  claim result == (old self).plan(scissors)
+  claim if result is some(plan) {
+    @forest == plan.cut.forest and @offcuts == (old @offcuts).covered_by(plan.preview())
+  } else {
+    identical(self, old self)
+  }
+
+  plan = try @plan(scissors)
+  @forest = plan.cut.forest
+  @offcuts = @offcuts.covered_by(plan.preview())
+  @snips += 1
+  plan
+}
+
+pub fn Journey.walk(edit self, direction: Direction) {
+  claim @forest == old @forest and @offcuts == old @offcuts
+
+  match @place {
+    :gate => if direction == :right { @step_ahead() }
+    :above(spot) => {
+      @facing = direction
+      if direction == :right and spot.is_on_far_edge() { @drop_onto(spot) } else { @step_ahead() }
+    }
+    :below(spot) => match crossing.stride(@offcuts, spot, direction, @page.home_row) {
+      :refused => {}
+      :stands(end) => @place = :below(end)
+      :soaked(end) => @place = :soaked(end)
+      :home => @place = :home
+    }
+    :soaked(_) | :fallen(_) | :home => {}
+  }
+}
+
+fn Journey.step_ahead(edit self) {
+  if @ahead() is some(spot) and not @forest.has(spot) { @place = :above(spot) }
+}
+
+fn Journey.drop_onto(edit self, spot: Spot) {
+  @place = match crossing.ground_at(@offcuts, spot) {
+    some(:grass | :ice) => :below(spot)
+    some(:water) => :soaked(spot)
+    none => :fallen(spot)
+  }
+}

@@ -1,0 +1,11 @@
+// The keys that win each page in its par.
+pub const all: List<Text> = [
+  "2f dddwd1 dddd dddd2 ddd1 dddd2f ddd dddsdaawaaaaaaaaaaaaaaaaaaaaasa",
+  " dddd dddd dddd2f dwd1 dddd dddd2 ds wddaaaaaaaaaaaawaaaaaaaaaasaa",
+  " ddddw2 wwwd1 dsssddddddddddddwdwa2 d3f dd2f dds3f ssddaaawwwaaasaaaaaaawaaaaaasaaassaa",
+  "2 ddd1 dddd2 dddf dddwdf dddsd1 dddd aaaawd aaasaaasa wdddwdddsdddddddddaasaaawaaaaaaaaaaaaaaaaaaa",
+  " dddd2 ddd1 dddd3 dd2 ddd1 dddd aaaasd waaaaaaaaasa2f wdds3 dddddddsdddd1 wdddddaaaasaaaaawaaaasaaaaawaaaaaa",
+  "2 dddw3 wwd1 dddd dddd dddd dddd dddds aaaaaaaaaaaas3 aaas2f aaas1 ssssd2f wwwwddddddddddddddddddssdaawasawawwaaaaa",
+  " dddwddddwwd ddd ddw aaaas2 ddssddddd4 ddwd2f ddw1 saaaaawwaaaaaas2 ssddddddddddddd4 aaaaaaaaaaaaaaaaaasaaw3f wddddddddddddddddds2 sa1 wdddddwdaaaaaaaaaaaaaaaaaaaaaaawa",
+  " dddsdf dddwd ddd2f ddsdsf ssd3 ddd1 dddf aaaaaaawwawaaaaas3 wdddddsdssdddddddwd2f ddwd1f assaaaaaaaaawwawasf sssddddddsf dddwddwddddaasawasaaaasasawaaaasa",
+]

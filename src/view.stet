@@ -1,7 +1,13 @@
 // The screen, and the way from a key to the game.
 import extra/term_ui as ui
+import extra/tui { Frame, Style }
 import ./app { App }
+import ./board
 import ./keys
+import ./tiles
+
+const columns = 80
+const rows = 24
 
 // This runs again after every key or timer, so it changes the game only inside a handler.
 pub fn show(edit game: App) {
@@ -12,6 +18,31 @@ pub fn show(edit game: App) {
     true
   })
 
+  ui.canvas((edit screen) => draw_centered(edit screen, game))
+}
+
+fn draw_centered(edit screen: Frame, game: App) {
+  if screen.columns < columns or screen.rows < rows {
+    screen.put(0, 0, "Please enlarge the terminal", Style {})
+    screen.put(0, 1, "to {columns} by {rows}, or press q.", Style {})
+    return
+  }
+
+  var frame = Frame.new((columns, rows))
+  clear(edit frame)
+  draw(edit frame, game)
+  clear(edit screen)
+  screen.put_frame((screen.columns - columns) / 2, (screen.rows - rows) / 2, frame)
+}
+
+// The game brings its own background, since white paper wouldn't show on a light terminal.
+fn clear(edit frame: Frame) {
+  blanks = " ".repeat(frame.columns)
+  for row in 0..frame.rows { frame.put(0, row, blanks, tiles.on_desk(tiles.cream)) }
+}
+
+fn draw(edit frame: Frame, game: App) {
   journey = game.attempt().journey
-  ui.label("{journey.page.title}  Snips {journey.snips}")
+  board.draw(edit frame, journey, game.attempt().plan())
+  frame.put(3, 0, "{journey.page.title}  Snips {journey.snips}", tiles.on_desk(tiles.cream))
 }

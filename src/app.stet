@@ -1,5 +1,4 @@
-// The whole game: a book of pages, and what the player can do with it. This module knows nothing
-// about the screen.
+// The whole game: a book of pages, and what the player can do with it.
 import ./attempt { Attempt }
 import ./grid { Direction }
 import ./pages
@@ -13,10 +12,14 @@ pub type Command =
   | undo
   | restart
   | turn_page(Int)
+  | toggle_help
 
 // Each page keeps its own attempt, so turning away from one loses nothing.
-pub type App { pub readonly attempts: List<Attempt>, pub readonly open_page: Size = 0 }
-  where open_page < attempts.size
+pub type App {
+  pub readonly attempts: List<Attempt>,
+  pub readonly open_page: Size = 0,
+  pub readonly is_showing_help: Bool = false,
+} where open_page < attempts.size
 
 pub fn App.new() -> App { App { attempts: pages.all.map(page => Attempt.new(page)) } }
 
@@ -32,5 +35,6 @@ pub fn App.run(edit self, command: Command) {
     :undo => @attempts[@open_page].undo()
     :restart => @attempts[@open_page].restart()
     :turn_page(step) => @open_page = (@open_page + step).floor_mod(@attempts.size)
+    :toggle_help => @is_showing_help = not @is_showing_help
   }
 }

@@ -2,6 +2,7 @@
 import extra/tui { Frame, Style }
 import ./grid { Spot, height, width }
 import ./journey { Journey, Plan }
+import ./outlook
 import ./paper { Paper }
 import ./sheet { Sheet }
 import ./tiles { Tile }
@@ -33,6 +34,7 @@ pub fn draw(edit frame: Frame, journey: Journey, plan: Plan?) {
   put_sheet(edit frame, forest_top, journey.forest, tiles.forest)
   put_sheet(edit frame, offcuts_top, journey.offcuts, tiles.ground)
   if plan is some(next) { draw_plan(edit frame, next) }
+  if journey.is_cutting() { draw_drops(edit frame, journey) }
   draw_girl(edit frame, journey)
 }
 
@@ -65,6 +67,18 @@ fn draw_plan(edit frame: Frame, plan: Plan) {
   }
 
   put_sheet(edit frame, offcuts_top, plan.preview(), (paper, _) => tiles.ghost(paper))
+}
+
+// Marks the rows where a drop leads home and, once she's at the edge, where she would come down.
+fn draw_drops(edit frame: Frame, journey: Journey) {
+  if journey.place is :above(spot) and spot.is_on_far_edge() {
+    frame.put(right, offcuts_top + spot.row, "◁♀", tiles.on_desk(tiles.cream))
+  }
+
+  for spot in outlook.good_drops(journey) {
+    frame.put(right, forest_top + spot.row, "►", tiles.on_desk(tiles.green))
+    frame.put(right, offcuts_top + spot.row, "◄", tiles.on_desk(tiles.green))
+  }
 }
 
 fn draw_girl(edit frame: Frame, journey: Journey) {

@@ -28,5 +28,6 @@ table command_for_letter(letter: Char) -> Command? {
   'r'        => :restart
   'n'        => :turn_page(1)
   'p'        => :turn_page(-1)
+  '?'        => :toggle_help
   else       => none
 }

@@ -12,6 +12,8 @@ pub const green = Color.rgb(140, 226, 110)
 pub const faint = Color.rgb(150, 142, 134)
 pub const desk = Color.rgb(20, 18, 22)
 
+pub const heading = Style { ..on_desk(cream), bold: true }
+
 pub fn on_desk(color: Color) -> Style { Style { color, background: desk } }
 
 table rgb(paper: Paper) -> (u8, u8, u8) {
@@ -39,7 +41,7 @@ table prints(paper: Paper) -> [Str; 3] {
   :ink       => ["≈ ", " ≈", "~≈"]
 }
 
-pub table texture(ground: Ground) -> [Str; 3] {
+table texture(ground: Ground) -> [Str; 3] {
   :grass => ["\" ", " \"", ",\""]
   :ice   => ["/ ", " /", "//"]
   :water => ["~ ", " ~", "~~"]

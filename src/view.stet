@@ -1,9 +1,11 @@
 // The screen, and the way from a key to the game.
 import extra/term_ui as ui
 import extra/tui { Frame, Style }
-import ./app { App }
+import ./app { App, Command }
 import ./board
+import ./help
 import ./keys
+import ./margins
 import ./tiles
 
 const columns = 80
@@ -14,7 +16,8 @@ pub fn show(edit game: App) {
   if ui.is_pressed(:char('q')) or ui.is_pressed(:char('Q')) { ui.quit() }
   ui.on_event(event => {
     :key(key, :plain | :shift) = event else return false
-    game.run(keys.command_for(key) else return false)
+    command: Command? = if game.is_showing_help { :toggle_help } else { keys.command_for(key) }
+    game.run(command else return false)
     true
   })
 
@@ -42,7 +45,7 @@ fn clear(edit frame: Frame) {
 }
 
 fn draw(edit frame: Frame, game: App) {
-  journey = game.attempt().journey
-  board.draw(edit frame, journey, game.attempt().plan())
-  frame.put(3, 0, "{journey.page.title}  Snips {journey.snips}", tiles.on_desk(tiles.cream))
+  if game.is_showing_help { return help.draw(edit frame) }
+  margins.draw(edit frame, game)
+  board.draw(edit frame, game.attempt().journey, game.attempt().plan())
 }

@@ -1,0 +1,100 @@
+// Draws all that's around the two sheets: the title, the side panel, the draft and the advice.
+import extra/tui { Color, Frame, Style }
+import ./app { App }
+import ./attempt { Attempt }
+import ./board
+import ./grid { Offset, Spot }
+import ./journey { Journey }
+import ./outlook { Mood }
+import ./paper { Ground, Paper }
+import ./tiles { cream, faint, on_desk }
+
+const side = 57
+const key_help = "arrows walk  space snip  tab shape  f flip  u undo  n next page  ? help  q quit"
+
+pub fn draw(edit frame: Frame, game: App) {
+  journey = game.attempt().journey
+  frame.put(board.left - 1, 0, "{game.open_page + 1}. {journey.page.title}", tiles.heading)
+  frame.put(side, 0, "THE OFFCUT COUNTRY", on_desk(tiles.wood))
+  draw_scores(edit frame, 2, game)
+  draw_shapes(edit frame, 6, game.attempt())
+  draw_draft(edit frame, board.offcuts_top - 1, journey)
+  draw_legend(edit frame, board.offcuts_top + 1)
+
+  message = outlook.message(journey)
+  frame.put(1, 22, message.text, on_desk(color_of(message.mood)))
+  frame.put(1, 23, key_help, on_desk(faint))
+}
+
+table color_of(mood: Mood) -> Color {
+  :calm => cream
+  :good => tiles.green
+  :bad  => :rgb(255, 140, 120)
+}
+
+fn draw_scores(edit frame: Frame, top: Int, game: App) {
+  for index, page in game.attempts {
+    color = if page.best is none { faint } else { tiles.green }
+    frame.put(side + 2 * index, top, medal(page), Style {
+      ..on_desk(color),
+      reverse: index == game.open_page,
+    })
+  }
+
+  journey = game.attempt().journey
+  frame.put(side, top + 1, "Snips {journey.snips}   Par {journey.page.par}", on_desk(cream))
+  if game.attempt().best is some(best) { frame.put(side, top + 2, "Best {best}", on_desk(faint)) }
+}
+
+fn medal(page: Attempt) -> Str {
+  best = page.best else return "○"
+  if best <= page.journey.page.par { "★" } else { "●" }
+}
+
+// Lists the page's shapes, beside a picture of the chosen one as it's cut when she faces right.
+fn draw_shapes(edit frame: Frame, top: Int, attempt: Attempt) {
+  frame.put(side, top, "Scissors", tiles.heading)
+  for index, shape in attempt.journey.page.shapes {
+    style = Style { ..on_desk(cream), reverse: shape == attempt.scissors.shape }
+    frame.put(side, top + 1 + index, " {index + 1} {shape.name}".pad_end(10), style)
+  }
+
+  for spot in attempt.scissors.outline(Spot { column: 0, row: 1 }, :right) {
+    frame.put(side + 13 + 2 * spot.column, top + 1 + spot.row, "██", on_desk(tiles.wood))
+  }
+}
+
+fn draw_draft(edit frame: Frame, row: Int, journey: Journey) {
+  frame.put(board.left, row, "Draft ", on_desk(faint))
+  frame.append(arrows(journey.gust()), tiles.heading)
+  for later in 1..journey.page.gusts.size {
+    frame.append("  then {arrows(journey.gust(later))}", on_desk(faint))
+  }
+}
+
+// One arrow for each cell that the gust moves a piece.
+fn arrows(gust: Offset) -> Text {
+  across = (if gust.columns < 0 { "←" } else { "→" }).repeat(gust.columns.abs())
+  along = (if gust.rows < 0 { "↑" } else { "↓" }).repeat(gust.rows.abs())
+  if across.is_empty() and along.is_empty() { "calm" } else { across + along }
+}
+
+fn draw_legend(edit frame: Frame, top: Int) {
+  for index, ground in Ground.all {
+    frame.put(side, top + index, ground.name.pad_end(7), on_desk(cream))
+    for paper in Paper.all.filter(paper => paper.ground == ground) {
+      tile = tiles.forest(paper, Spot { column: 0, row: 0 })
+      frame.append(tile.text, tile.style)
+    }
+  }
+
+  marks = [
+    (tiles.to_be_cut(:fern), "will be cut"),
+    (tiles.to_come_loose(:fern), "will fall too"),
+    (tiles.ghost(:fern), "will land here"),
+  ]
+  for index, (tile, meaning) in marks {
+    frame.put(side, top + 4 + index, tile.text, tile.style)
+    frame.append(" {meaning}", on_desk(faint))
+  }
+}

@@ -1,6 +1,7 @@
 // The whole game: a book of pages, and what the player can do with it.
 import ./attempt { Attempt }
 import ./grid { Direction }
+import ./motion { Flutter, Motion }
 import ./pages
 
 pub type Command =
@@ -19,6 +20,7 @@ pub type App {
   pub readonly attempts: List<Attempt>,
   pub readonly open_page: Size = 0,
   pub readonly is_showing_help: Bool = false,
+  pub readonly in_motion: Motion? = none,
 } where open_page < attempts.size
 
 pub fn App.new() -> App { App { attempts: pages.all.map(page => Attempt.new(page)) } }
@@ -26,9 +28,10 @@ pub fn App.new() -> App { App { attempts: pages.all.map(page => Attempt.new(page
 pub fn App.attempt(self) -> read Attempt { @attempts[@open_page] }
 
 pub fn App.run(edit self, command: Command) {
+  if command is :undo | :restart | :turn_page(_) { @in_motion = none }
   match command {
-    :walk(direction) => @attempts[@open_page].walk(direction)
-    :snip => _ = @attempts[@open_page].snip()
+    :walk(direction) => @walk(direction)
+    :snip => @snip()
     :choose_shape(index) => @attempts[@open_page].choose_shape(index)
     :next_shape => @attempts[@open_page].next_shape()
     :flip => @attempts[@open_page].flip()
@@ -38,3 +41,24 @@ pub fn App.run(edit self, command: Command) {
     :toggle_help => @is_showing_help = not @is_showing_help
   }
 }
+
+fn App.walk(edit self, direction: Direction) {
+  from = @attempt().journey.place
+  @attempts[@open_page].walk(direction)
+  journey = @attempt().journey
+  if journey.place != from and not journey.is_cutting() {
+    @in_motion = motion.of_girl(from, journey.place)
+  }
+}
+
+fn App.snip(edit self) {
+  before = @attempt().journey
+  plan = @attempts[@open_page].snip() else return
+  @in_motion = motion.of_paper(Flutter {
+    beneath: before.offcuts,
+    pieces: plan.cut.pieces,
+    gust: before.gust(),
+  })
+}
+
+pub fn App.advance_motion(edit self) { @in_motion = @in_motion?.advanced() }

@@ -1,8 +1,12 @@
 // Draws the framed forest, and the sheet below it.
+import math { pi }
 import extra/tui { Frame, Style }
+import ./draft
 import ./grid { Spot, height, width }
-import ./journey { Journey, Plan }
+import ./journey { Journey, Place, Plan }
+import ./motion { Flutter, Motion }
 import ./outlook
+import ./pages { Page }
 import ./paper { Paper }
 import ./sheet { Sheet }
 import ./tiles { Tile }
@@ -14,28 +18,44 @@ pub const offcuts_top = 13
 
 const right = left + 2 * width
 
-fn put_cell(edit frame: Frame, top: Int, spot: Spot, tile: Tile) {
-  frame.put(left + 2 * spot.column, top + spot.row, tile.text, tile.style)
+// A column and a row of the screen.
+type Point = (Int, Int)
+
+fn point_of(top: Int, spot: Spot) -> Point { (left + 2 * spot.column, top + spot.row) }
+
+fn put(edit frame: Frame, point: Point, tile: Tile) {
+  frame.put(point.0, point.1, tile.text, tile.style)
 }
 
 fn put_sheet(edit frame: Frame, top: Int, sheet: Sheet, tile_for: fn(Paper, Spot) -> Tile) {
   for spot in grid.spots() {
-    if sheet.at(spot) is some(paper) { put_cell(edit frame, top, spot, tile_for(paper, spot)) }
+    if sheet.at(spot) is some(paper) { put(edit frame, point_of(top, spot), tile_for(paper, spot)) }
   }
 }
 
-pub fn draw(edit frame: Frame, journey: Journey, plan: Plan?) {
+pub fn draw(edit frame: Frame, journey: Journey, plan: Plan?, in_motion: Motion?) {
   for top in [forest_top, offcuts_top] {
-    for spot in grid.spots() { put_cell(edit frame, top, spot, tiles.bare()) }
+    for spot in grid.spots() { put(edit frame, point_of(top, spot), tiles.bare()) }
   }
 
   draw_frame(edit frame, journey.page.gate_row)
   draw_house(edit frame, journey.page.home_row)
   put_sheet(edit frame, forest_top, journey.forest, tiles.forest)
-  put_sheet(edit frame, offcuts_top, journey.offcuts, tiles.ground)
+  landed = if in_motion?.subject is some(:paper(flutter)) {
+    flutter.beneath
+  } else {
+    journey.offcuts
+  }
+
+  put_sheet(edit frame, offcuts_top, landed, tiles.ground)
+  if in_motion is some(moving) and moving.subject is :paper(flutter) {
+    draw_flutter(edit frame, flutter, moving.progress())
+  }
+
+  // The next cut is drawn over whatever is still in the air, so that it's never hidden.
   if plan is some(next) { draw_plan(edit frame, next) }
   if journey.is_cutting() { draw_drops(edit frame, journey) }
-  draw_girl(edit frame, journey)
+  draw_girl(edit frame, journey, in_motion)
 }
 
 fn draw_frame(edit frame: Frame, gate_row: grid.Row) {
@@ -81,20 +101,49 @@ fn draw_drops(edit frame: Frame, journey: Journey) {
   }
 }
 
-fn draw_girl(edit frame: Frame, journey: Journey) {
-  with_scissors = tiles.girl(if journey.facing == :left { "✂♀" } else { "♀✂" })
-  walking = tiles.girl("♀ ")
-  match journey.place {
-    :gate => frame.put(
-      left - 2,
-      forest_top + journey.page.gate_row,
-      with_scissors.text,
-      with_scissors.style,
-    )
-    :above(spot) => put_cell(edit frame, forest_top, spot, with_scissors)
-    :below(spot) => put_cell(edit frame, offcuts_top, spot, walking)
-    :soaked(spot) => put_cell(edit frame, offcuts_top, spot, tiles.girl("♀≈"))
-    :fallen(spot) => put_cell(edit frame, offcuts_top, spot, tiles.girl("♀?"))
-    :home => frame.put(left - 2, offcuts_top + journey.page.home_row, walking.text, walking.style)
+// Each cell heads for its mirrored place, so a piece narrows and turns over on the way down.
+fn draw_flutter(edit frame: Frame, flutter: Flutter, progress: F64) {
+  for order, piece in flutter.pieces {
+    shift = draft.shift_of(piece, flutter.gust)
+    sway = nearest(5.0 * (pi * progress).sin() * (3.0 * pi * progress + F64(order)).sin())
+    for spot in grid.spots() {
+      paper = piece.at(spot) else continue
+      end = spot.mirrored().moved(shift) else panic("a shift keeps its piece on the sheet")
+      (column, row) = between(point_of(forest_top, spot), point_of(offcuts_top, end), progress)
+      put(edit frame, (column + sway, row), tiles.forest(paper, spot))
+    }
   }
+}
+
+fn draw_girl(edit frame: Frame, journey: Journey, in_motion: Motion?) {
+  var point = point_of_place(journey.place, journey.page.value)
+  if in_motion is some(moving) and moving.subject is :girl(from) {
+    point = between(point_of_place(from, journey.page.value), point, moving.progress())
+  }
+
+  text = match journey.place {
+    :gate | :above(_) => if journey.facing == :left { "✂♀" } else { "♀✂" }
+    :below(_) | :home => "♀ "
+    :soaked(_) => "♀≈"
+    :fallen(_) => "♀?"
+  }
+
+  put(edit frame, point, tiles.girl(text))
+}
+
+fn point_of_place(place: Place, page: Page) -> Point {
+  match place {
+    :gate => (left - 2, forest_top + page.gate_row)
+    :above(spot) => point_of(forest_top, spot)
+    :below(spot) | :soaked(spot) | :fallen(spot) => point_of(offcuts_top, spot)
+    :home => (left - 2, offcuts_top + page.home_row)
+  }
+}
+
+fn between(from: Point, to: Point, progress: F64) -> Point {
+  (from.0 + nearest(F64(to.0 - from.0) * progress), from.1 + nearest(F64(to.1 - from.1) * progress))
+}
+
+fn nearest(distance: F64) -> Int {
+  distance.round().to_int() else panic("a distance on the screen is small")
 }

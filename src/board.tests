@@ -1,12 +1,11 @@
 import ./app { App }
 import ./keys
-import ./pages
 import ./solutions
 
 // What's drawn in each cell of the sheet that starts in row `top`.
 fn shown(game: App, top: Int) -> Map<Spot, Tile> {
   var frame = Frame.new((80, 24))
-  draw(edit frame, game.attempt().journey, game.attempt().plan())
+  draw(edit frame, game.attempt().journey, game.attempt().plan(), game.in_motion)
   for row in 0..24 { frame.put(79, row, "|", Style {}) }  // This keeps a row's trailing spaces.
   lines = frame.runs()
     .map(runs => runs.flat_map(run => run.text.char_list().map(char => (char, run.style))))

@@ -6,6 +6,7 @@ import ./board
 import ./help
 import ./keys
 import ./margins
+import ./motion
 import ./tiles
 
 const columns = 80
@@ -21,6 +22,7 @@ pub fn show(edit game: App) {
     true
   })
 
+  if game.in_motion is not none and ui.every("motion", motion.tick) { game.advance_motion() }
   ui.canvas((edit screen) => draw_centered(edit screen, game))
 }
 
@@ -47,5 +49,5 @@ fn clear(edit frame: Frame) {
 fn draw(edit frame: Frame, game: App) {
   if game.is_showing_help { return help.draw(edit frame) }
   margins.draw(edit frame, game)
-  board.draw(edit frame, game.attempt().journey, game.attempt().plan())
+  board.draw(edit frame, game.attempt().journey, game.attempt().plan(), game.in_motion)
 }

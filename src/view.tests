@@ -50,3 +50,37 @@ test "the key that closes the help does nothing else" {
   expect screen_after("?").contains("Cut a way out")
   expect screen_after(each("? ", "?x", "??")) == screen_after("")
 }
+
+// Returns each screen that's drawn after these keys, until nothing is moving.
+fn film_after(typed: Str) -> List<Text> {
+  var game = App.new(), session = ui.Session.new((80, 24)), screens = List<Text>()
+  session.send_keys(typed)
+  loop {
+    screens.push(render(edit session, edit game).text())
+    session.advance(session.next_timeout() else return screens)
+  }
+}
+
+// The rows in which `mark` is first seen, from one screen to the next, left of the side panel.
+fn rows_of(mark: Char, screens: [Text]) -> List<Int> {
+  var seen: List<Int> = screens.filter_map(
+    screen => screen.lines().find_where(line => line.char_list().first_items(52).has(mark))
+  )
+  seen.dedup()
+  seen
+}
+
+test "no timer runs while nothing moves, or after an undo" {
+  expect film_after(each("", " u", " n")).size == 1
+}
+
+test "a piece becomes ground only once it has fluttered down" {
+  film = film_after(" ")
+  expect film.size == 25 and rows_of('"', film[..24]).is_empty()
+  expect rows_of('"', film[24..]) == [board.offcuts_top + 5]
+}
+
+test "she's seen all the way down her drop" {
+  expect rows_of('♀', film_after(" dddd".repeat(6) + "d"))
+    == List.filled_by(12, fallen => 7 + fallen)
+}

@@ -1,3 +1,4 @@
+import random
 import ./app { App }
 import ./keys
 import ./solutions
@@ -33,12 +34,28 @@ fn check_snip(edit game: App) {
   }
 }
 
+fn press(edit game: App, letter: Char) {
+  command = keys.command_for(:char(letter)) else panic("{letter} does nothing")
+  if command == :snip { check_snip(edit game) } else { game.run(command) }
+}
+
 test "each snip of each solution does just what the screen showed" {
   page = each(0..pages.all.size)
   var game = App.new()
   game.run(:turn_page(page))
-  for letter in solutions.all[page].chars {
-    command = keys.command_for(:char(letter)) else panic("{letter} does nothing")
-    if command == :snip { check_snip(edit game) } else { game.run(command) }
+  for letter in solutions.all[page].chars { press(edit game, letter) }
+}
+
+test "so does each snip of a long, aimless game, even with paper in the air" {
+  page = each(0..pages.all.size)
+  var game = App.new(), rng = random.new(page)
+  game.run(:turn_page(page))
+  for _ in 0..400 {
+    letter = rng.choice("wwaassdddd  1234f".char_list()) else panic("there are keys to choose from")
+    press(edit game, letter)
+    if not game.attempt().journey.is_cutting() { game.run(:undo) }
+    for _ in 0..rng.below(5) { game.advance_motion() }
   }
+
+  expect game.attempt().journey.snips >= 8
 }

@@ -15,6 +15,17 @@ const rows = 24
 // This runs again after every key or timer, so it changes the game only inside a handler.
 pub fn show(edit game: App) {
   if ui.is_pressed(:char('q')) or ui.is_pressed(:char('Q')) { ui.quit() }
+  ui.with_size((width, height) => {
+    if width >= columns and height >= rows {
+      play(edit game)
+    } else {
+      // The game takes no keys here, so that nothing is cut unseen.
+      ui.text("Please enlarge the terminal to {columns} by {rows}, or press q to quit.")
+    }
+  })
+}
+
+fn play(edit game: App) {
   ui.on_event(event => {
     :key(key, :plain | :shift) = event else return false
     command: Command? = if game.is_showing_help { :toggle_help } else { keys.command_for(key) }
@@ -27,12 +38,6 @@ pub fn show(edit game: App) {
 }
 
 fn draw_centered(edit screen: Frame, game: App) {
-  if screen.columns < columns or screen.rows < rows {
-    screen.put(0, 0, "Please enlarge the terminal", Style {})
-    screen.put(0, 1, "to {columns} by {rows}, or press q.", Style {})
-    return
-  }
-
   var frame = Frame.new((columns, rows))
   clear(edit frame)
   draw(edit frame, game)

@@ -23,6 +23,14 @@ test "a screen of any size shows the girl, or else asks for more room" (width: u
   if width >= 30 and height >= 1 { expect text.contains("♀") != text.contains("enlarge") }
 }
 
+test "nothing is cut while the screen is too small to show where it would land" {
+  var game = App.new(), session = ui.Session.new((79, 24))
+  session.send_keys(" ")
+  _ = render(edit session, edit game)
+  session.resize((80, 24))
+  expect render(edit session, edit game).text() == screen_after("")
+}
+
 test "the draft is shown for this snip and those after it" {
   expect screen_after("nnnn").contains("Draft calm  then →→  then ←←")
   expect screen_after("nnnn ").contains("Draft →→  then ←←  then calm")

@@ -16,12 +16,13 @@ pub const heading = Style { ..on_desk(cream), bold: true }
 
 pub fn on_desk(color: Color) -> Style { Style { color, background: desk } }
 
+// These are chosen so that greens stay green on a terminal with only 256 or 16 colors.
 table rgb(paper: Paper) -> (u8, u8, u8) {
-  :pine      => (30, 92, 62)
-  :fern      => (62, 142, 70)
-  :moss      => (136, 184, 76)
+  :pine      => (18, 92, 36)
+  :fern      => (44, 140, 46)
+  :moss      => (122, 186, 80)
   :gold      => (222, 178, 60)
-  :bark      => (132, 96, 52)
+  :bark      => (135, 95, 42)
   :birch     => (240, 244, 246)
   :newsprint => (204, 212, 218)
   :sky       => (84, 156, 218)

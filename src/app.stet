@@ -27,6 +27,8 @@ pub fn App.new() -> App { App { attempts: pages.all.map(page => Attempt.new(page
 
 pub fn App.attempt(self) -> read Attempt { @attempts[@open_page] }
 
+pub fn App.is_finished(self) -> Bool { @attempts.all(page => page.best is not none) }
+
 pub fn App.run(edit self, command: Command) {
   if command is :undo | :restart | :turn_page(_) { @in_motion = none }
   match command {

@@ -21,7 +21,7 @@ pub fn draw(edit frame: Frame, game: App) {
   draw_draft(edit frame, board.offcuts_top - 1, journey)
   draw_legend(edit frame, board.offcuts_top + 1)
 
-  message = outlook.message(journey)
+  message = outlook.message(journey, game.is_finished())
   frame.put(1, 22, message.text, on_desk(color_of(message.mood)))
   frame.put(1, 23, key_help, on_desk(faint))
 }

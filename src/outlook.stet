@@ -16,7 +16,7 @@ fn leading_home(journey: Journey) -> Set<Spot> {
   crossing.spots_leading_home(journey.offcuts, journey.page.home_row)
 }
 
-pub fn message(journey: Journey) -> Message {
+pub fn message(journey: Journey, is_book_finished: Bool) -> Message {
   match journey.place {
     :above(spot) if spot.is_on_far_edge() and leading_home(journey).has(spot) =>
       say(:good, "There's a way home from right here. Step off the edge!")
@@ -31,6 +31,8 @@ pub fn message(journey: Journey) -> Message {
     :soaked(_) => say(:bad, "Splash! A paper girl can't swim. Press u to take that back.")
     :fallen(_) =>
       say(:bad, "There's no ground here, and she drifts away. Press u to take that back.")
+    :home if is_book_finished =>
+      say(:good, "{verdict(journey)} She has come home from every page. The End.")
     :home =>
       say(:good, "Home in {journey.snips} snips! {verdict(journey)} Press n to turn the page.")
   }

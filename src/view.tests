@@ -54,6 +54,12 @@ test "going round the pond opens a way home, and par earns a star" {
   expect ending.contains("Home in 7 snips! That's par.") and ending.contains("★ ○")
 }
 
+test "the story ends once every page is won" {
+  expect not screen_after(solutions.all[..7].join("n")).contains("The End")
+  ending = screen_after(solutions.all.join("n"))
+  expect ending.contains("The End") and ending.count("★") == 8
+}
+
 test "the key that closes the help does nothing else" {
   expect screen_after("?").contains("Cut a way out")
   expect screen_after(each("? ", "?x", "??")) == screen_after("")

@@ -1,6 +1,4 @@
-// Types into the built program, PROGRAM, on a terminal of its own, and checks what it draws.
-//
-// Keep this to starting, a key or two and quitting. Test whole screens with a ui.Session.
+// Wins the first page in the built program, PROGRAM, on a terminal of its own, and quits.
 import exec
 import net
 import settings
@@ -30,8 +28,10 @@ fn main() {
   terminal = Exec.stream(child, :input) else panic("it has no terminal")
   var screen = tui.Pane.new(80, 24, 0)
   wait_for(terminal, edit screen, "Snips 0")
-  terminal.add(" ".bytes)
-  wait_for(terminal, edit screen, "Snips 1")
+  terminal.add("2f dddwd1 dddd dddd2 ddd1 dddd2f ddd ddd\x1b[B".bytes)
+  wait_for(terminal, edit screen, "Step off the edge!")
+  terminal.add("\x1b[Caaw{"a".repeat(21)}sa".bytes)
+  wait_for(terminal, edit screen, "Home in 7 snips!")
   terminal.add("q".bytes)
 
   // Read to the end, since it can't end while the terminal's buffer is full.

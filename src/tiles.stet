@@ -98,7 +98,7 @@ pub fn ghost(paper: Paper) -> Tile {
     :water => "▒≈"
   }
 
-  Tile { text, style: Style { color: mixed(paper, 255, 45), background: mixed(paper, 30, 45) } }
+  Tile { text, style: Style { color: mixed(paper, 255, 35), background: desk } }
 }
 
 pub fn girl(text: Str) -> Tile {

@@ -25,6 +25,17 @@ spec fn is_loose(part: Sheet, sheet: Sheet) -> Bool {
   }
 }
 
+// Whether no loose paper stays after the snip, and all that falls after the first piece is loose.
+pub spec fn sheds_just_the_loose(before: Sheet, after: Cut) -> Bool {
+  snipped = after.pieces.first() else return false
+  remaining = before.without(snipped)
+  is_loose(remaining.without(after.forest), remaining) and every part: Sheet {
+    if is_loose(part, remaining) {
+      every spot: Spot { not (part.has(spot) and after.forest.has(spot)) }
+    }
+  }
+}
+
 // Whether each cell that `before` has and `after` lacks is in exactly one of the pieces, with its
 // color, and nothing else has changed or is in a piece.
 pub spec fn accounts_for(before: Sheet, after: Sheet, pieces: [Sheet]) -> Bool {
@@ -103,17 +114,7 @@ pub fn cut(forest: Sheet, snipped: [Spot]) -> Cut {
     result.pieces[0].has(spot) == (snipped.has(spot) and forest.has(spot))
   }
 
-  // No loose paper stays, and all that falls after the first piece is loose.
-  claim every part: Sheet {
-    if is_loose(part, forest.without(result.pieces[0])) {
-      every spot: Spot { not (part.has(spot) and result.forest.has(spot)) }
-    }
-  }
-
-  claim is_loose(
-    forest.without(result.pieces[0]).without(result.forest),
-    forest.without(result.pieces[0]),
-  )
+  claim sheds_just_the_loose(forest, result)
 
   first = forest.only(snipped)
   remaining = forest.without(first)

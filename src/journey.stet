@@ -90,6 +90,8 @@ pub fn Journey.plan(self, scissors: Scissors) -> Plan? {
     cutting.accounts_for(@forest, plan.cut.forest, plan.cut.pieces)
   }
 
+  claim if result is some(plan) { cutting.sheds_just_the_loose(@forest, plan.cut) }
+
   // Every piece lands once, and whole.
   claim if result is some(plan) {
     plan.landings.size == plan.cut.pieces.size and every at, piece in plan.cut.pieces {

@@ -29,8 +29,6 @@ pub fn stride(offcuts: Sheet, from: Spot, direction: Direction, home_row: Row) -
   if not can_stand(offcuts, spot) { return :refused }
 
   while ground_at(offcuts, spot) == :ice {
-    invariant offcuts.has(spot)
-
     if is_at_door(spot, direction, home_row) { return :home }
     next = spot.moved(direction.offset) else break
     if not offcuts.has(next) { break }

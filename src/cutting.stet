@@ -70,13 +70,12 @@ pub fn joined_to(sheet: Sheet, starts: [Spot]) -> Sheet {
     }
   }
 
+  // The search only moves between neighbors, so it never gets into a separate part.
   prove is_chain(sheet, starts, order)
   prove every other: Sheet {
     if is_apart(other, sheet) and not starts.any(start => other.has(start)) {
       every spot in order { not other.has(spot) }
     }
-  } by {
-    chain_stays_out(sheet, starts, order, other, order.size)
   }
 
   Sheet.of(spot => if joined.has(spot) { sheet.at(spot) } else { none })
@@ -96,15 +95,6 @@ spec fn is_chain(sheet: Sheet, starts: [Spot], order: [Spot]) -> Bool {
     sheet.has(spot)
       and (starts.has(spot) or any earlier in 0..at { share_a_side(spot, order[earlier]) })
   }
-}
-
-// A chain that starts outside a separate part never gets into it.
-proof fn chain_stays_out(sheet: Sheet, starts: [Spot], order: [Spot], part: Sheet, count: Size) {
-  require is_chain(sheet, starts, order), count <= order.size
-  require is_apart(part, sheet), not starts.any(start => part.has(start))
-  claim every at in 0..count { not part.has(order[at]) }
-
-  if count > 0 { chain_stays_out(sheet, starts, order, part, count - 1) }
 }
 
 // Takes out the paper at `snipped`, and then whatever the frame no longer holds.

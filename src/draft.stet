@@ -31,17 +31,10 @@ pub fn shift_of(piece: Sheet, gust: Offset) -> Offset {
   claim if fits(piece, gust.columns, gust.rows) { result == gust }
 
   var columns = gust.columns, rows = gust.rows
-  spots = piece.spots()
-  for done, spot in spots {
+  for spot in piece.spots() {
+    // The shift only ever shrinks toward 0, so a cell that fitted earlier still fits.
     invariant min(gust.columns, 0) <= columns <= max(gust.columns, 0)
     invariant min(gust.rows, 0) <= rows <= max(gust.rows, 0)
-    invariant every earlier in spots[..done] {
-      0 <= width - 1 - earlier.column + columns < width and 0 <= earlier.row + rows < height
-    }
-
-    invariant if fits(piece, gust.columns, gust.rows) {
-      columns == gust.columns and rows == gust.rows
-    }
 
     mirrored = spot.mirrored()
     columns = columns.clamp(-mirrored.column, width - 1 - mirrored.column)

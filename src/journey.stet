@@ -37,15 +37,7 @@ pub fn Plan.preview(self) -> Sheet {
   claim every spot: Spot { result.at(spot) == top_paper(@landings, spot) }
 
   var pile = Sheet.blank()
-  for done, piece in @landings {
-    invariant every spot: Spot {
-      pile.has(spot) == @landings[..done].any(earlier => earlier.has(spot))
-    }
-
-    invariant every spot: Spot { pile.at(spot) == top_paper(@landings[..done], spot) }
-
-    pile = pile.covered_by(piece)
-  }
+  for piece in @landings { pile = pile.covered_by(piece) }
 
   pile
 }

@@ -1,8 +1,5 @@
+import ./player { render }
 import ./solutions
-
-fn render(edit session: ui.Session, edit game: App) -> Frame {
-  session.render((edit provider) => with ui.View = edit provider { show(edit game) })
-}
 
 // Returns the text on the screen after these keys are typed.
 fn screen_after(typed: Str) -> Text {

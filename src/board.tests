@@ -1,5 +1,5 @@
 import random
-import ./player { Player, Sight }
+import ./player { Player, Screen }
 import ./solutions
 
 // Snips, and compares what changed with what the screen had promised.
@@ -19,6 +19,37 @@ fn check_snip(edit player: Player) {
 
     expect after.offcuts.at(spot)
       == if screen.below(spot) is :to_land(paper) { paper } else { before.offcuts.at(spot) }
+  }
+}
+
+// Expects every cell of both sheets to show what's there, once nothing is in the air.
+fn check_sheets(edit player: Player) {
+  player.settle()
+  (journey, screen) = (player.journey(), player.look())
+  landing = player.game.attempt().plan()?.preview() else Sheet.blank()
+  for spot in grid.spots() {
+    match screen.above(spot) {
+      :girl => expect journey.place == :above(spot)
+      :bare => expect not journey.forest.has(spot)
+      :forest(paper) | :to_be_cut(paper) | :to_come_loose(paper) =>
+        expect journey.forest.at(spot) == paper
+      else => panic("the forest shows {screen.above(spot)} at {spot}")
+    }
+
+    match screen.below(spot) {
+      :girl => expect [Place.below(spot), :soaked(spot), :fallen(spot)].has(journey.place)
+      :bare => expect not journey.offcuts.has(spot) and not landing.has(spot)
+      :ground(paper) => expect journey.offcuts.at(spot) == paper and not landing.has(spot)
+      :to_land(paper) => expect landing.at(spot) == paper
+      else => panic("the lower sheet shows {screen.below(spot)} at {spot}")
+    }
+  }
+
+  expect :girl == match journey.place {
+    :gate => screen.sight_at(2, 2 + journey.page.gate_row)
+    :above(spot) => screen.above(spot)
+    :below(spot) | :soaked(spot) | :fallen(spot) => screen.below(spot)
+    :home => screen.sight_at(2, 13 + journey.page.home_row)
   }
 }
 
@@ -43,4 +74,56 @@ test "so does each snip of a long, aimless game, even with paper in the air" {
   }
 
   expect player.journey().snips >= 8
+}
+
+test "both sheets and the girl are drawn truly, all the way out and home" {
+  page = each(0..pages.all.size)
+  var player = Player.new(page)
+  check_sheets(edit player)
+  for letter in solutions.all[page].chars {
+    player.press("{letter}")
+    check_sheets(edit player)
+  }
+}
+
+test "so are they when she cuts straight across, and drops onto whatever is there" {
+  var player = Player.new(each(0..pages.all.size))
+  for _ in 0..=width {
+    player.press(" d")
+    check_sheets(edit player)
+  }
+
+  expect not player.journey().is_cutting()
+}
+
+// Snips, and looks at both ends of the pieces' flight.
+fn check_flight(edit player: Player) {
+  (before, promise) = (player.journey(), player.look())
+  player.press(" ")
+  some(:paper(flutter)) = player.game.in_motion?.subject else panic("nothing is in the air")
+
+  // The game's last picture is just short of the end, so this draws the end itself.
+  var frame = Frame.new((80, 24))
+  for spot in grid.spots() { put(edit frame, point_of(offcuts_top, spot), tiles.bare()) }
+  draw_flutter(edit frame, flutter, 1.0)
+
+  (start, end) = (player.look(), Screen.new(frame))
+  for spot in grid.spots() {
+    if before.forest.at(spot) is some(paper) { expect start.above(spot) == :forest(paper) }
+    expect start.below(spot)
+      == if before.offcuts.at(spot) is some(paper) { :ground(paper) } else { :bare }
+    if promise.below(spot) is :to_land(paper) {
+      expect end.below(spot) is :forest(seen) | :ground(seen) and seen == paper
+    } else {
+      expect end.below(spot) == :bare
+    }
+  }
+}
+
+test "pieces flutter from their holes to the places that were shown" {
+  page = each(0..pages.all.size)
+  var player = Player.new(page)
+  for letter in solutions.all[page].chars {
+    if letter == ' ' { check_flight(edit player) } else { player.press("{letter}") }
+  }
 }

@@ -29,6 +29,10 @@ pub fn Player.wait(edit self, ticks: Int) {
   for _ in 0..ticks { @game.advance_motion() }
 }
 
+pub fn Player.settle(edit self) {
+  while @game.in_motion is not none { @game.advance_motion() }
+}
+
 pub fn Player.look(edit self) -> Screen { Screen.new(render(edit @session, edit @game)) }
 
 pub fn render(edit session: ui.Session, edit game: App) -> Frame {
@@ -72,8 +76,9 @@ pub fn Screen.sight_at(self, column: Int, row: Int) -> Sight {
   for paper in Paper.all {
     (color, pale, print, texture, landing) = look_of(paper)
     if style.reverse {
-      if style.color == color and is_made_of(text, print) and row < 13 { return :forest(paper) }
-      if style.color == color and is_made_of(text, texture) { return :ground(paper) }
+      // Blue paper has the same marks as the water that it becomes.
+      if style.color == color and is_made_of(text, texture) and row >= 13 { return :ground(paper) }
+      if style.color == color and is_made_of(text, print) { return :forest(paper) }
     } else {
       if style.background == color and text == "╳╳" { return :to_be_cut(paper) }
       if style.background == color and text == "↓↓" { return :to_come_loose(paper) }

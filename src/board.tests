@@ -1,4 +1,5 @@
 import random
+import ./crossing
 import ./player { Player, Screen }
 import ./solutions
 
@@ -126,4 +127,45 @@ test "pieces flutter from their holes to the places that were shown" {
   for letter in solutions.all[page].chars {
     if letter == ' ' { check_flight(edit player) } else { player.press("{letter}") }
   }
+}
+
+test "the frame is open only where she starts, and the house stands where she ends" {
+  page = each(0..pages.all.size)
+  var player = Player.new(page)
+  start = player.look()
+  for row in 2..11 {
+    expect start.text_at(3, row, 1) == if row == 2 + pages.all[page].gate_row { "✂" } else { "█" }
+  }
+
+  player.press(solutions.all[page])
+  player.settle()
+  end = player.look()
+  door = 13 + pages.all[page].home_row
+  expect end.text_at(3, 2 + pages.all[page].gate_row, 1) == " "
+  expect start.places_of("▄██▄") == [(0, door - 1)] and start.places_of("∩") == [(2, door)]
+  expect end.places_of("♀") == [(2, door)]
+}
+
+test "green arrows mark just the rows that lead home, and a pointer shows where she would drop" {
+  page = each(0..pages.all.size)
+  var player = Player.new(page), arrows_seen = 0
+  for letter in solutions.all[page].chars {
+    player.press("{letter}")
+    (journey, screen) = (player.journey(), player.look())
+    leading_home = crossing.spots_leading_home(journey.offcuts, journey.page.home_row)
+    rows = grid.spots()
+      .filter(spot => journey.is_cutting() and spot.column == 23 and leading_home.has(spot))
+      .map(spot => spot.row)
+    expect screen.places_of("►") == rows.map(row => (52, 2 + row))
+    expect screen.places_of("◄") == rows.map(row => (52, 13 + row))
+    arrows_seen += rows.size
+
+    if journey.place is :above(Spot { column: 23, row }) {
+      expect screen.places_of(if rows.has(row) { "◄♀" } else { "◁♀" }) == [(52, 13 + row)]
+    } else {
+      expect screen.places_of("◁").is_empty()
+    }
+  }
+
+  expect arrows_seen > 0
 }

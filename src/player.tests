@@ -52,6 +52,20 @@ pub fn Screen.text_at(self, column: Int, row: Int, size: Int) -> Text {
   @lines[row][column..column + size].map(((char, _)) => "{char}").join("")
 }
 
+// The column and the row of each place where `text` is, in reading order.
+pub fn Screen.places_of(self, text: Str) -> List<(Int, Int)> {
+  var places = List<(Int, Int)>()
+  wanted = text.char_list()
+  for row, line in @lines {
+    chars = line.map(((char, _)) => char)
+    for column in 0..=chars.size - wanted.size {
+      if chars[column..column + wanted.size] == wanted { places.push((column, row)) }
+    }
+  }
+
+  places
+}
+
 // What a cell of either sheet looks like.
 pub type Sight =
   | bare

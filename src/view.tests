@@ -33,6 +33,14 @@ test "the draft is shown for this snip and those after it" {
   expect screen_after("nnnn ").contains("Draft →→  then ←←  then calm")
 }
 
+test "a larger screen shows the same picture in its middle" {
+  var game = App.new(), session = ui.Session.new((100, 30))
+  lines = render(edit session, edit game).text().lines()
+  for row, line in screen_after("").lines() {
+    expect lines[row + 3].trim_end() == (" ".repeat(10) + line).trim_end()
+  }
+}
+
 test "cutting through the pond brings a warning, and then strands her" {
   to_the_edge = " dddd".repeat(6)
   expect screen_after(to_the_edge).contains("doesn't lead home yet")

@@ -1,5 +1,8 @@
 import ./app { App }
+import ./grid { Direction }
 import ./pages
+import ./player { Player }
+import ./scissors { Scissors, Shape }
 import ./solutions
 
 fn after_typing(keys: Str) -> App {
@@ -32,4 +35,67 @@ test "the pages turn both ways, and keep their cuts" {
 test "arrows, both sets of letters and capitals all walk" {
   (arrow, letters) = each((Key.up, "wkW"), (Key.down, "sjS"), (Key.left, "ahA"), (Key.right, "dlD"))
   for letter in letters.chars { expect command_for(:char(letter)) == command_for(arrow) }
+}
+
+test "space and Enter snip" {
+  var player = Player.new(0), expected = App.new()
+  player.press(each(" ", "\r"))
+  expected.run(:snip)
+  expect player.game == expected and player.journey().snips == 1
+}
+
+test "Tab goes round the page's shapes, a digit picks one, and neither cuts" {
+  (tabs, digit, shape) = each(
+    (1, "2", Shape.hook),
+    (2, "3", Shape.square),
+    (3, "4", Shape.clover),
+    (4, "1", Shape.strip),
+  )
+  var player = Player.new(6)
+  player.press(each("\t".repeat(tabs), "2{digit}"))
+  expect player.game.attempt().scissors == Scissors { shape }
+  expect player.journey() == Player.new(6).journey()
+}
+
+test "f flips the shape, and flips it back" {
+  var player = Player.new(0)
+  player.press("f")
+  expect player.game.attempt().scissors == Scissors { shape: :strip, is_flipped: true }
+  player.press("F")
+  expect player.game == App.new()
+}
+
+test "u, z and Backspace take back one snip, and r takes back all of them" {
+  var player = Player.new(0)
+  player.press(" dddd")
+  after_one = player.journey()
+  player.press(" " + each("u", "U", "z", "\x7f"))
+  expect player.journey() == after_one and after_one.snips == 1
+  player.press(" r")
+  expect player.journey() == Player.new(0).journey()
+}
+
+test "each arrow key turns her its way" {
+  (key, direction) =
+    each(("A", Direction.up), ("B", Direction.down), ("C", Direction.right), ("D", Direction.left))
+  var player = Player.new(0)
+  player.press(" ddd{each("w", "s")}\x1b[{key}")
+  expect player.journey().facing == direction
+}
+
+test "a key that the help doesn't list does nothing" {
+  var player = Player.new(0)
+  player.press(" dddd")
+  before = player.game
+
+  // These are Ctrl-R, Ctrl-U, Alt-R, Delete, Home, Page Down and F1.
+  for key in ["\x12", "\x15", "\x1br", "\x1b[3~", "\x1b[H", "\x1b[6~", "\x1bOP"] {
+    player.press(key)
+    expect player.game == before
+  }
+
+  for letter in "bcegimotvxyX056789-./é".chars {
+    player.press("{letter}")
+    expect player.game == before
+  }
 }

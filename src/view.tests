@@ -28,6 +28,13 @@ test "nothing is cut while the screen is too small to show where it would land" 
   expect render(edit session, edit game).text() == screen_after("")
 }
 
+test "q quits from the game, from the help and from a screen that's too small" {
+  var game = App.new(), session = ui.Session.new((each(79, 80), 24))
+  session.send_keys(each("", "?") + each("q", "Q"))
+  _ = render(edit session, edit game)
+  expect session.has_quit()
+}
+
 test "the draft is shown for this snip and those after it" {
   expect screen_after("nnnn").contains("Draft calm  then →→  then ←←")
   expect screen_after("nnnn ").contains("Draft →→  then ←←  then calm")

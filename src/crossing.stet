@@ -1,6 +1,6 @@
 // Walking on the offcuts. Home is just left of the sheet, and its door is in `home_row`.
 import graph
-import ./grid { Direction, Row, Spot }
+import ./grid { Direction, Row, Spot, is_next, steps_ahead, steps_aside }
 import ./paper { Ground }
 import ./sheet { Sheet }
 
@@ -19,16 +19,77 @@ fn is_at_door(spot: Spot, direction: Direction, home_row: Row) -> Bool {
   direction == :left and spot == Spot { column: 0, row: home_row }
 }
 
+// Whether there's ice on every cell that she passes over, in going this many cells.
+spec fn passes_only_ice(offcuts: Sheet, from: Spot, direction: Direction, cells: Int) -> Bool {
+  every spot: Spot {
+    if steps_aside(from, direction, spot) == 0 and 0 < steps_ahead(from, direction, spot) < cells {
+      offcuts.at(spot)?.ground == :ice
+    }
+  }
+}
+
+// Whether `end` is straight ahead, with nothing but ice on the way.
+spec fn reaches(offcuts: Sheet, from: Spot, direction: Direction, end: Spot) -> Bool {
+  cells = steps_ahead(from, direction, end)
+  cells >= 1
+    and steps_aside(from, direction, end) == 0
+    and passes_only_ice(offcuts, from, direction, cells)
+}
+
+// Whether the door is straight ahead, with nothing but ice on the way.
+spec fn reaches_door(offcuts: Sheet, from: Spot, direction: Direction, home_row: Row) -> Bool {
+  direction == :left
+    and from.row == home_row
+    and passes_only_ice(offcuts, from, direction, from.column + 1)
+}
+
+// Whether a step has to end this way.
+pub spec fn is_stride(
+  offcuts: Sheet,
+  from: Spot,
+  direction: Direction,
+  home_row: Row,
+  ending: Stride,
+) -> Bool {
+  if reaches_door(offcuts, from, direction, home_row) { return ending == :home }
+  match ending {
+    :refused => every next: Spot {
+      not (is_next(from, direction, next) and can_stand(offcuts, next))
+    }
+    :stands(end) => reaches(offcuts, from, direction, end) and stops_her(offcuts, end, direction)
+    :soaked(end) => reaches(offcuts, from, direction, end)
+      and not is_next(from, direction, end)
+      and offcuts.at(end)?.ground == :water
+    :home => false
+  }
+}
+
+// Whether the spot has grass, or has ice with no paper beyond it.
+spec fn stops_her(offcuts: Sheet, spot: Spot, direction: Direction) -> Bool {
+  paper = offcuts.at(spot) else return false
+  match paper.ground {
+    :grass => true
+    :ice => every next: Spot { not (is_next(spot, direction, next) and offcuts.has(next)) }
+    :water => false
+  }
+}
+
 // She never chooses to step into water, but ice can carry her in.
 pub fn stride(offcuts: Sheet, from: Spot, direction: Direction, home_row: Row) -> Stride {
   claim if result is :stands(spot) { can_stand(offcuts, spot) }
   claim if result is :soaked(spot) { ground_at(offcuts, spot) == :water }
+  claim is_stride(offcuts, from, direction, home_row, result)
+  claim terminates
 
   if is_at_door(from, direction, home_row) { return :home }
   var spot = from.moved(direction.offset) else return :refused
   if not can_stand(offcuts, spot) { return :refused }
 
   while ground_at(offcuts, spot) == :ice {
+    invariant reaches(offcuts, from, direction, spot) and offcuts.has(spot)
+    invariant can_stand(offcuts, spot) or not is_next(from, direction, spot)
+    decreases grid.width + grid.height - steps_ahead(from, direction, spot)
+
     if is_at_door(spot, direction, home_row) { return :home }
     next = spot.moved(direction.offset) else break
     if not offcuts.has(next) { break }

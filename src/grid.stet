@@ -50,3 +50,29 @@ pub fn Spot.neighbors(self) -> List<Spot> {
 pub spec fn share_a_side(a: Spot, b: Spot) -> Bool {
   (a.column - b.column).abs() + (a.row - b.row).abs() == 1
 }
+
+// How far `to` is in front of someone at `from`. This and `steps_aside` don't use a Direction's
+// offset, so that the claims check that table too.
+pub spec fn steps_ahead(from: Spot, facing: Direction, to: Spot) -> Int {
+  match facing {
+    :up => from.row - to.row
+    :down => to.row - from.row
+    :left => from.column - to.column
+    :right => to.column - from.column
+  }
+}
+
+// How far `to` is to the right of someone at `from`.
+pub spec fn steps_aside(from: Spot, facing: Direction, to: Spot) -> Int {
+  match facing {
+    :up => to.column - from.column
+    :down => from.column - to.column
+    :left => from.row - to.row
+    :right => to.row - from.row
+  }
+}
+
+// Whether `to` is one step from `from`, in this direction.
+pub spec fn is_next(from: Spot, direction: Direction, to: Spot) -> Bool {
+  steps_ahead(from, direction, to) == 1 and steps_aside(from, direction, to) == 0
+}

@@ -2,7 +2,7 @@
 import ./crossing
 import ./cutting
 import ./draft
-import ./grid { Direction, Offset, Spot }
+import ./grid { Direction, Offset, Spot, is_next }
 import ./pages { Page }
 import ./paper { Paper }
 import ./scissors { Scissors }
@@ -27,6 +27,7 @@ pub type Journey {
   // She's never inside the forest's paper, and below she only stands on grass or ice.
   claim if @place is :above(spot) { not @forest.has(spot) }
   claim if @place is :below(spot) { crossing.can_stand(@offcuts, spot) }
+  claim if @place == :gate { @facing == :right }
 
 // What a snip would do. `landings` has each of the cut's pieces as it would lie below.
 pub data Plan { cut: cutting.Cut, landings: List<Sheet> }
@@ -49,6 +50,10 @@ spec fn top_paper(pieces: [Sheet], spot: Spot) -> Paper? {
 }
 
 pub fn Journey.new(page: Page) -> Journey {
+  claim result.page.value == page and result.forest == page.forest
+  claim result.place == :gate and result.snips == 0
+  claim every spot: Spot { not result.offcuts.has(spot) }
+
   Journey {
     page: Frozen.of(page),
     forest: page.forest,
@@ -66,8 +71,19 @@ pub fn Journey.gust(self, later: Size = 0) -> Offset {
   @page.gusts[(@snips + later) % @page.gusts.size]
 }
 
+// Whether she would be facing this spot of the forest, if she were at `place`.
+spec fn Journey.is_in_front(self, place: Place, spot: Spot) -> Bool {
+  match place {
+    :gate => spot.column == 0 and spot.row == @page.gate_row
+    :above(here) => is_next(here, @facing, spot)
+    else => false
+  }
+}
+
 // The spot in the forest that she's facing.
 fn Journey.ahead(self) -> Spot? {
+  claim every spot: Spot { (result == spot) == @is_in_front(@place, spot) }
+
   match @place {
     :gate => Spot { column: 0, row: @page.gate_row }
     :above(spot) => spot.moved(@facing.offset)
@@ -115,8 +131,55 @@ pub fn Journey.snip(edit self, scissors: Scissors) -> Plan? {
   plan
 }
 
+// Whether she's where one step from `from` has to leave her.
+spec fn Journey.has_walked(self, from: Place, direction: Direction) -> Bool {
+  match from {
+    :gate => if direction == :right { @has_stepped_ahead(from) } else { @place == from }
+    :above(spot) => if direction == :right and spot.column == grid.width - 1 {
+      @has_dropped_onto(spot)
+    } else {
+      @facing == direction and @has_stepped_ahead(from)
+    }
+    :below(spot) => @has_crossed(spot, direction)
+    :soaked(_) | :fallen(_) | :home => @place == from
+  }
+}
+
+// Whether she has moved to the next cell if that's clear, and has otherwise stayed where she was.
+spec fn Journey.has_stepped_ahead(self, from: Place) -> Bool {
+  if @place == from {
+    every next: Spot {
+      if @is_in_front(from, next) { @forest.has(next) }
+    }
+  } else {
+    @place is :above(next) and @is_in_front(from, next) and not @forest.has(next)
+  }
+}
+
+spec fn Journey.has_dropped_onto(self, spot: Spot) -> Bool {
+  paper = @offcuts.at(spot) else return @place == :fallen(spot)
+  @place == if paper.ground == :water { :soaked(spot) } else { :below(spot) }
+}
+
+spec fn Journey.has_crossed(self, from: Spot, direction: Direction) -> Bool {
+  ending: crossing.Stride = match @place {
+    :below(end) => if end == from { :refused } else { :stands(end) }
+    :soaked(end) => :soaked(end)
+    :home => :home
+    :gate | :above(_) | :fallen(_) => return false
+  }
+
+  crossing.is_stride(@offcuts, from, direction, @page.home_row, ending)
+}
+
 pub fn Journey.walk(edit self, direction: Direction) {
   claim @forest == old @forest and @offcuts == old @offcuts
+  claim @page == old @page and @snips == old @snips
+  claim @has_walked(old @place, direction)
+
+  // However she gets there, she's only home after crossing the offcuts, and can't climb back up.
+  claim if @place == :home { old @place is :below(_) | :home }
+  claim if @is_cutting() { (old self).is_cutting() }
 
   match @place {
     :gate => if direction == :right { @step_ahead() }

@@ -16,6 +16,45 @@ spec fn is_apart(part: Sheet, sheet: Sheet) -> Bool {
   }
 }
 
+// Whether there's some paper, and it can't be divided without a cut: any part that the rest isn't
+// joined to has all of it or none.
+pub spec fn is_one_piece(piece: Sheet) -> Bool {
+  (any spot: Spot { piece.has(spot) }) and every part: Sheet {
+    if is_apart(part, piece) {
+      every a: Spot {
+        every b: Spot {
+          if piece.has(a) and piece.has(b) { part.has(a) == part.has(b) }
+        }
+      }
+    }
+  }
+}
+
+// Whether `a` has a cell that comes before all of `b`'s, in reading order.
+spec fn starts_before(a: Sheet, b: Sheet) -> Bool {
+  any first: Spot {
+    a.has(first) and every spot: Spot {
+      if b.has(spot) { grid.is_before(first, spot) }
+    }
+  }
+}
+
+// Whether each is a single piece, none was joined to the rest of `sheet`, and they're in reading
+// order.
+spec fn are_whole_pieces(pieces: [Sheet], sheet: Sheet) -> Bool {
+  every at, piece in pieces {
+    is_one_piece(piece)
+      and is_apart(piece, sheet)
+      and every earlier in 0..at { starts_before(pieces[earlier], piece) }
+  }
+}
+
+// Whether the loose paper falls in just the pieces that the snip left it in.
+pub spec fn sheds_whole_pieces(before: Sheet, after: Cut) -> Bool {
+  snipped = after.pieces.first() else return false
+  are_whole_pieces(after.pieces[1..], before.without(snipped))
+}
+
 // Whether nothing holds `part` up, neither the frame nor any other paper of `sheet`.
 spec fn is_loose(part: Sheet, sheet: Sheet) -> Bool {
   is_apart(part, sheet) and every spot: Spot {
@@ -56,6 +95,7 @@ pub fn joined_to(sheet: Sheet, starts: [Spot]) -> Sheet {
 
   claim every start in starts { result.has(start) }
   claim is_apart(result, sheet)
+  claim if starts.size == 1 { is_one_piece(result) }
   claim every other: Sheet {
     if is_apart(other, sheet) and not starts.any(start => other.has(start)) {
       every spot: Spot { not (other.has(spot) and result.has(spot)) }
@@ -78,7 +118,24 @@ pub fn joined_to(sheet: Sheet, starts: [Spot]) -> Sheet {
     }
   }
 
-  Sheet.of(spot => if joined.has(spot) { sheet.at(spot) } else { none })
+  found = Sheet.of(spot => if joined.has(spot) { sheet.at(spot) } else { none })
+  prove if starts.size == 1 { is_one_piece(found) } by { chain_is_one_piece(found, starts, order) }
+  found
+}
+
+proof fn chain_is_one_piece(piece: Sheet, starts: [Spot], order: [Spot]) {
+  require starts.size == 1 and piece.has(starts[0]) and is_chain(piece, starts, order)
+  require every spot: Spot {
+    if piece.has(spot) { order.has(spot) }
+  }
+
+  claim is_one_piece(piece)
+
+  prove every part: Sheet {
+    if is_apart(part, piece) {
+      every spot in order { part.has(spot) == part.has(starts[0]) }
+    }
+  }
 }
 
 fn paper_beside(sheet: Sheet, spot: Spot) -> List<Spot> {
@@ -105,6 +162,7 @@ pub fn cut(forest: Sheet, snipped: [Spot]) -> Cut {
   }
 
   claim sheds_just_the_loose(forest, result)
+  claim sheds_whole_pieces(forest, result)
 
   first = forest.only(snipped)
   remaining = forest.without(first)
@@ -115,12 +173,16 @@ pub fn cut(forest: Sheet, snipped: [Spot]) -> Cut {
 // Splits paper into the pieces that it would fall in, in reading order.
 fn separate(paper: Sheet) -> List<Sheet> {
   claim accounts_for(paper, Sheet.blank(), result)
+  claim are_whole_pieces(result, paper)
 
   var pieces = List<Sheet>(), rest = paper
   spots = paper.spots()
   for done, spot in spots {
     invariant accounts_for(paper, rest, pieces)
     invariant every earlier in spots[..done] { not rest.has(earlier) }
+    invariant is_apart(rest, paper)
+    invariant are_whole_pieces(pieces, paper)
+    invariant every earlier in pieces { starts_before(earlier, rest) }
 
     if not rest.has(spot) { continue }
     piece = joined_to(rest, [spot])

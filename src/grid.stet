@@ -21,10 +21,21 @@ pub table Direction | offset: Offset {
 // Every spot, in reading order.
 pub fn spots() -> List<Spot> {
   claim every spot: Spot { result.has(spot) }
+  claim is_in_reading_order(result)
 
   all = List.filled_by(width * height, index => Spot { column: index % width, row: index / width })
   prove every spot: Spot { all[spot.row * width + spot.column] == spot }
   all
+}
+
+pub spec fn is_before(a: Spot, b: Spot) -> Bool {
+  a.row < b.row or (a.row == b.row and a.column < b.column)
+}
+
+pub spec fn is_in_reading_order(order: [Spot]) -> Bool {
+  every at, spot in order {
+    every earlier in 0..at { is_before(order[earlier], spot) }
+  }
 }
 
 // Returns none if that's off the sheet.

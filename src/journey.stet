@@ -99,6 +99,7 @@ pub fn Journey.plan(self, scissors: Scissors) -> Plan? {
   }
 
   claim if result is some(plan) { cutting.sheds_just_the_loose(@forest, plan.cut) }
+  claim if result is some(plan) { cutting.sheds_whole_pieces(@forest, plan.cut) }
 
   // Every piece lands once, and whole.
   claim if result is some(plan) {

@@ -49,6 +49,7 @@ pub fn Sheet.has(self, spot: Spot) -> Bool { @at(spot) is not none }
 // The spots that have paper, in reading order.
 pub fn Sheet.spots(self) -> List<Spot> {
   claim every spot: Spot { result.has(spot) == @has(spot) }
+  claim grid.is_in_reading_order(result)
 
   grid.spots().filter(spot => @has(spot))
 }

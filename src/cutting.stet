@@ -161,6 +161,7 @@ pub fn cut(forest: Sheet, snipped: [Spot]) -> Cut {
     result.pieces[0].has(spot) == (snipped.has(spot) and forest.has(spot))
   }
 
+  claim result.pieces[0] == forest.only(snipped)
   claim sheds_just_the_loose(forest, result)
   claim sheds_whole_pieces(forest, result)
 

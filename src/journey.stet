@@ -101,6 +101,13 @@ pub fn Journey.plan(self, scissors: Scissors) -> Plan? {
   claim if result is some(plan) { cutting.sheds_just_the_loose(@forest, plan.cut) }
   claim if result is some(plan) { cutting.sheds_whole_pieces(@forest, plan.cut) }
 
+  // The first piece is her shape, cut from the cell that she faces.
+  claim if result is some(plan) {
+    @ahead() is some(start)
+      and plan.cut.pieces.first() is some(snipped)
+      and scissors.takes(@forest, start, @facing, snipped)
+  }
+
   // Every piece lands once, and whole.
   claim if result is some(plan) {
     plan.landings.size == plan.cut.pieces.size and every at, piece in plan.cut.pieces {

@@ -1,6 +1,6 @@
 // The shapes that she can snip.
 import ./cutting
-import ./grid { Direction, Offset, Spot }
+import ./grid { Direction, Offset, Spot, share_a_side, steps_ahead, steps_aside }
 import ./sheet { Sheet }
 
 type Reach = Int where -1 <= it <= 3
@@ -16,8 +16,37 @@ pub table Shape | cells: List<(Reach, Reach)> {
 
 pub data Scissors { shape: Shape, is_flipped: Bool = false }
 
+// Whether a spot is under the shape.
+spec fn Scissors.covers(self, start: Spot, facing: Direction, spot: Spot) -> Bool {
+  any cell in @shape.cells {
+    steps_ahead(start, facing, spot) == cell.0
+      and steps_aside(start, facing, spot) == if @is_flipped { -cell.1 } else { cell.1 }
+  }
+}
+
+// Whether `piece` is just the paper under the shape that's joined, within the shape, to `start`.
+pub spec fn Scissors.takes(
+  self,
+  forest: Sheet,
+  start: Spot,
+  facing: Direction,
+  piece: Sheet,
+) -> Bool {
+  piece.has(start) and cutting.is_one_piece(piece) and every spot: Spot {
+    if piece.has(spot) {
+      forest.has(spot) and @covers(start, facing, spot) and every next: Spot {
+        if share_a_side(spot, next) and forest.has(next) and @covers(start, facing, next) {
+          piece.has(next)
+        }
+      }
+    }
+  }
+}
+
 // The spots that the shape covers, when it starts at `start` and points the way that she faces.
 pub fn Scissors.outline(self, start: Spot, facing: Direction) -> List<Spot> {
+  claim every spot: Spot { result.has(spot) == @covers(start, facing, spot) }
+
   forward = facing.offset
   @shape.cells.filter_map(((ahead, right)) => {
     aside = if @is_flipped { -right } else { right }
@@ -32,6 +61,7 @@ pub fn Scissors.outline(self, start: Spot, facing: Direction) -> List<Spot> {
 // gap.
 pub fn Scissors.bite(self, forest: Sheet, start: Spot, facing: Direction) -> List<Spot> {
   require forest.has(start)
+  claim @takes(forest, start, facing, forest.only(result))
 
   outline = @outline(start, facing)
   cutting.joined_to(forest.only(outline), [start]).spots()

@@ -20,3 +20,21 @@ test "the blades stop at a gap, and at the frame" {
   expect strip.bite(forest, Spot { column: 0, row: 0 }, :right).size == 2
   expect strip.bite(forest, Spot { column: 1, row: 0 }, :left).size == 2
 }
+
+test "each shape cuts the hole that it's named for" {
+  (shape, hole) = each(
+    (Shape.strip, "\nPPPP"),
+    (Shape.square, "\nPP\nPP"),
+    (Shape.hook, "\nPPP\n..P"),
+    (Shape.zigzag, "\nPP\n.PP"),
+    (Shape.clover, ".P\nPPP\n.P"),
+  )
+  expect Scissors { shape }.bite(Sheet.of(_ => :pine), Spot { column: 0, row: 1 }, :right)
+    == Sheet.from_picture(hole).spots()
+}
+
+test "paper past a gap stays, even if it's joined round the outside of the shape" {
+  corner = Spot { column: 0, row: 0 }
+  expect Scissors { shape: :strip }.bite(Sheet.from_picture("P.PP\nPPPP"), corner, :right)
+    == [corner]
+}

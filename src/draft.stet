@@ -30,6 +30,12 @@ pub fn shift_of(piece: Sheet, gust: Offset) -> Offset {
   claim fits(piece, result.columns, result.rows)
   claim if fits(piece, gust.columns, gust.rows) { result == gust }
 
+  // Along each axis, it's never blown backward or too far, and only falls short at the edge.
+  claim min(gust.columns, 0) <= result.columns <= max(gust.columns, 0)
+  claim min(gust.rows, 0) <= result.rows <= max(gust.rows, 0)
+  claim result.columns == gust.columns or not fits(piece, result.columns + gust.columns.sign(), 0)
+  claim result.rows == gust.rows or not fits(piece, 0, result.rows + gust.rows.sign())
+
   var columns = gust.columns, rows = gust.rows
   for spot in piece.spots() {
     // The shift only ever shrinks toward 0, so a cell that fitted earlier still fits.

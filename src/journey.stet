@@ -132,6 +132,14 @@ pub fn Journey.snip(edit self, scissors: Scissors) -> Plan? {
     identical(self, old self)
   }
 
+  claim @place == old @place and @facing == old @facing and @page == old @page
+
+  // It uses up one gust, so the one that was forecast next is now blowing.
+  claim if result is not none { @snips == old @snips + 1 and @gust() == (old self).gust(1) }
+
+  // A snip is never wasted: it always clears the cell in front of her.
+  claim if @ahead() is some(spot) { not @forest.has(spot) }
+
   plan = try @plan(scissors)
   @forest = plan.cut.forest
   @offcuts = @offcuts.covered_by(plan.preview())

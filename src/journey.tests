@@ -58,3 +58,15 @@ test "loose paper rides the same gust, and lands on top of the snipped piece" {
   expect journey.forest == Sheet.blank() and journey.snips == 1
   expect journey.offcuts == Sheet.from_picture("....................BG")
 }
+
+test "the gusts come round in order, and cutting at nothing doesn't use one up" {
+  gusts = List.filled_by(3, rows => Offset { columns: 0, rows })
+  var journey = journey_in("F".repeat(24), gusts), blown = List<Int>()
+  for _ in 0..6 {
+    blown.push(journey.gust().rows)
+    expect journey.snip(strip) is not none and journey.snip(strip) is none
+    for _ in 0..4 { journey.walk(:right) }
+  }
+
+  expect blown == [0, 1, 2, 0, 1, 2]
+}

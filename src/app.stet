@@ -30,6 +30,20 @@ pub fn App.attempt(self) -> read Attempt { @attempts[@open_page] }
 pub fn App.is_finished(self) -> Bool { @attempts.all(page => page.best is not none) }
 
 pub fn App.run(edit self, command: Command) {
+  spec page = old @open_page
+  spec before = (old self).attempt()
+
+  // The view draws `before.plan()`, so a snip does what's drawn.
+  claim if command == :snip and before.plan() is some(plan) {
+    @attempts[page].journey.forest == plan.cut.forest
+      and @attempts[page].journey.offcuts == before.journey.offcuts.covered_by(plan.preview())
+  } else if command is not (:undo | :restart) {
+    @attempts[page].journey.forest == before.journey.forest
+      and @attempts[page].journey.offcuts == before.journey.offcuts
+  }
+
+  claim every other, attempt in old @attempts { other == page or @attempts.get(other) == attempt }
+
   if command is :undo | :restart | :turn_page(_) { @in_motion = none }
   match command {
     :walk(direction) => @walk(direction)

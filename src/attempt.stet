@@ -17,7 +17,15 @@ pub fn Attempt.new(page: Page) -> Attempt {
 
 pub fn Attempt.plan(self) -> Plan? { @journey.plan(@scissors) }
 
+// Whether one undo would bring back the journey that `before` had, with all that it could undo.
+spec fn Attempt.undoes_to(self, before: Attempt) -> Bool {
+  last = @earlier.last() else return false
+  last.value == before.journey and @earlier[..@earlier.size - 1] == before.earlier
+}
+
 pub fn Attempt.snip(edit self) -> Plan? {
+  claim if result is none { self == old self } else { @undoes_to(old self) }
+
   before = @journey
   plan = try @journey.snip(@scissors)
   @earlier.push(Frozen.of(before))
@@ -25,6 +33,12 @@ pub fn Attempt.snip(edit self) -> Plan? {
 }
 
 pub fn Attempt.walk(edit self, direction: Direction) {
+  claim match (old @journey.place, @journey.place) {
+    (:above(_), :below(_) | :soaked(_) | :fallen(_)) | (:below(_), :soaked(_) | :home) =>
+      @undoes_to(old self)
+    else => @earlier == old @earlier
+  }
+
   before = @journey
   @journey.walk(direction)
   if @journey.place == before.place { return }
@@ -36,11 +50,16 @@ pub fn Attempt.walk(edit self, direction: Direction) {
 }
 
 pub fn Attempt.undo(edit self) {
+  claim if (old @earlier).is_empty() { self == old self } else { (old self).undoes_to(self) }
+
   if @earlier.pop() is some(before) { @journey = before.value }
 }
 
 // This can be undone too.
 pub fn Attempt.restart(edit self) {
+  claim @journey == Journey.new(old @journey.page.value)
+  claim if @journey == old @journey { self == old self } else { @undoes_to(old self) }
+
   fresh = Journey.new(@journey.page.value)
   if @journey != fresh { @earlier.push(Frozen.of(replace(edit @journey, fresh))) }
 }

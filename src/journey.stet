@@ -93,6 +93,7 @@ fn Journey.ahead(self) -> Spot? {
 
 // Returns none unless she's facing paper in the forest.
 pub fn Journey.plan(self, scissors: Scissors) -> Plan? {
+  claim never panics
   claim (result is not none) == (@ahead() is some(spot) and @forest.has(spot))
   claim if result is some(plan) {
     cutting.accounts_for(@forest, plan.cut.forest, plan.cut.pieces)
@@ -192,6 +193,8 @@ pub fn Journey.walk(edit self, direction: Direction) {
   claim @forest == old @forest and @offcuts == old @offcuts
   claim @page == old @page and @snips == old @snips
   claim @has_walked(old @place, direction)
+  claim never panics
+  claim terminates
 
   // However she gets there, she's only home after crossing the offcuts, and can't climb back up.
   claim if @place == :home { old @place is :below(_) | :home }

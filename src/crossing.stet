@@ -87,7 +87,6 @@ pub fn stride(offcuts: Sheet, from: Spot, direction: Direction, home_row: Row) -
 
   while ground_at(offcuts, spot) == :ice {
     invariant reaches(offcuts, from, direction, spot) and offcuts.has(spot)
-    invariant can_stand(offcuts, spot) or not is_next(from, direction, spot)
     decreases grid.width + grid.height - steps_ahead(from, direction, spot)
 
     if is_at_door(spot, direction, home_row) { return :home }

@@ -123,6 +123,7 @@ pub fn joined_to(sheet: Sheet, starts: [Spot]) -> Sheet {
   found
 }
 
+// Each spot is beside an earlier one, so a separate part has either all of them or none.
 proof fn chain_is_one_piece(piece: Sheet, starts: [Spot], order: [Spot]) {
   require starts.size == 1 and piece.has(starts[0]) and is_chain(piece, starts, order)
   require every spot: Spot {

@@ -40,6 +40,8 @@ pub fn shift_of(piece: Sheet, gust: Offset) -> Offset {
   for spot in piece.spots() {
     // The shift only ever shrinks toward 0, so a cell that fitted earlier still fits.
     invariant min(gust.columns, 0) <= columns <= max(gust.columns, 0)
+
+    // The same holds up and down.
     invariant min(gust.rows, 0) <= rows <= max(gust.rows, 0)
 
     mirrored = spot.mirrored()

@@ -10,6 +10,10 @@ pub type Attempt {
   pub readonly best: Size? = none,  // the fewest snips that have brought her home
   earlier: List<Frozen<Journey>> = [],
 }
+  // Nothing else changes the journey, or what there is to undo.
+  claim every method except [snip, walk, undo, restart] {
+    @journey == old @journey and @earlier == old @earlier
+  }
 
 pub fn Attempt.new(page: Page) -> Attempt {
   Attempt { journey: Journey.new(page), scissors: Scissors { shape: page.shapes[0] } }

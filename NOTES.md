@@ -22,8 +22,10 @@
 - A snip takes only the paper under the shape that's joined, within the shape, to the cell that she faces.
 - Loose pieces ride the same gust as the snipped one. They land after it, in reading order, and the edge stops each one separately.
 - Each snip uses up one gust, and a page's gusts repeat. There's no limit on snips.
+- At the gate she only faces right, and once she's in the forest she can't go back to it.
 - She can't cut below. She refuses a step into water or onto the blank sheet, but a drop onto either, or a slide into water, ends the trip until it's undone.
 - A drop onto ice doesn't start a slide.
 - Undo goes back to just before the last snip, drop, soaking, homecoming or restart. It skips ordinary steps.
 - Every page is open from the start, and keeps its cuts and its best score until the program ends. A won page shows ●, or ★ for par or better.
+- The key that closes the help does nothing else, but `q` still quits.
 - While the terminal is too small, the game takes no keys but those that quit.

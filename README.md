@@ -8,7 +8,7 @@ A puzzle for the terminal. A paper girl cuts her way through a collage forest, a
 It needs a UTF-8 terminal of at least 80 by 24, and looks best with 256 colors or more. It saves nothing.
 
 ## Playing
-Face some paper. `╳╳` marks what you would cut, `↓↓` what would come loose from the frame and fall too, and `▒▒` where it would all land. Later pieces cover earlier ones.
+Face some paper. `╳╳` marks what you would cut, `↓↓` what would come loose from the frame and fall too, and `▒▒` where it would all land (`▒/` as ice, `▒≈` as water). Later pieces cover earlier ones.
 
 Green, gold and brown become grass. White becomes ice, on which she slides until she meets grass, the end of the paper, or water. Blue becomes water, and she can't swim. When the offcuts make a way home, a green arrow shows where to step off the right edge.
 
@@ -26,17 +26,34 @@ If you're stuck, src/solutions.tests has the keys that win each page.
 
 ## What's proved
 For any forest, draft and snip:
+- A snip takes just the paper under her shape, turned and flipped as she holds it, that's joined within the shape to the cell that she faces. She can snip whenever she faces paper, and that always clears the cell.
 - Each cell that leaves the forest is in exactly one falling piece, with its color.
-- Each piece lands once, whole and mirrored. It's moved by the full gust whenever that keeps it on the sheet.
-- Paper that's no longer joined to the frame falls, and no other uncut paper does.
+- Paper that's no longer joined to the frame falls, and no other uncut paper does. It falls after the snipped piece, in reading order, and no loose piece is split or put together with another.
+- Each piece lands once, whole and mirrored. Both across and down, it's moved by the full gust or else as far as the sheet's edge.
 - A later piece covers an earlier one, and the rest of the ground stays as it was.
-- A snip does just what was worked out for its preview.
-- She's never inside paper in the forest, and below she only stands on grass or ice.
+- A snip does just what was worked out for its preview, uses up one gust, and doesn't move her.
+
+For any step:
+- In the forest she moves one cell the way that she's sent if it's clear, and otherwise stays. She's never inside paper.
+- She leaves the forest only by stepping off its far edge, and drops straight down.
+- Below, she goes in a straight line, passes over nothing but ice, and only stands on grass or ice. A slide ends just at grass, the end of the paper, water or the door, and a step onto grass or ice is never refused.
+- She gets home when she walks or slides in at the door, and in no other way.
+
+For any command:
+- Only a snip, an undo or a restart changes either sheet, and only on the open page.
+- Undo brings back the trip as it was just before the last snip, drop, soaking, homecoming or restart that changed it.
+
+The proofs begin at a command and stop at the game's state, so they cover neither the keys nor the screen. They take the tables of shapes, papers and pages as given.
 
 ## What's only tested
-- That the screen draws the preview truly, which is compared cell by cell in solved and in random games.
+- That the screen is true. Tests type at the real view and read it cell by cell, with their own table of marks and colors. They check the preview in solved and in random games. In solved ones they also check both sheets, the girl, the house, the green arrows, the forecast and both ends of a piece's flight.
+- What each key does: that it chooses the shape that's then cut, or reaches the step, undo or restart that's proved above.
 - That every page can be won in its par. Par is the best that a search found, so it might be beaten.
-- The shapes, the order of the gusts, where the sheet's edge stops a piece, and how loose paper splits into pieces.
-- Walking, sliding, the hints, undo, the animation, and putting the terminal back.
+- Which cells each shape has, which ground each paper becomes, and the order of the gusts.
+- Which spots lead home, which is compared with a slow search on random ground.
+- The hints, the side panel, the scores, the animation's length, and putting the terminal back.
 
-The program isn't proved free of panics or endless loops. Ranges that the compiler couldn't prove are checked at run time.
+How the colors look on a terminal with only 256 or 16 of them isn't tested.
+
+## What's checked at run time
+Working out a step or a snip is proved never to panic, and a step to end. The rest of the program isn't proved free of panics or endless loops, and the claims are about calls that return. Ranges that the compiler couldn't prove are checked at run time.

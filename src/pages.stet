@@ -57,7 +57,7 @@ pub const all: List<Page> = [
   },
   Page {
     title: "Windfall",
-    advice: "A clearing gives no paper. But that golden bough hangs by only two stems.",
+    advice: "A clearing gives no paper. But that golden bough hangs by its stems and ends.",
     forest: Sheet.from_picture("""
       PFFFPMMMMMMMMMMMMMMPFFFP
       FFFFF...B......B...FFFFF

@@ -38,7 +38,6 @@ fn facts(page: Page) -> List<(Text, Bool)> {
   [
     ("go round the pond", water.any(spot => spot.row == page.gate_row) and has_dry_way(page)),
     ("draft lifts each piece", page.gusts.all(gust => gust.rows < 0)),
-    ("only two stems", falls(page, bough, stems)),
     ("its stems and ends", falls(page, bough, [stems[0], stems[1], ends[0], ends[1]])),
     (
       "changes after every snip",

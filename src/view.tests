@@ -77,6 +77,13 @@ test "the key that closes the help does nothing else" {
   expect screen_after(each("? ", "?x", "??")) == screen_after("")
 }
 
+test "q goes back from the help, and the game is still there" {
+  var game = App.new(), session = ui.Session.new((80, 24))
+  session.send_keys(solutions.all[0] + "?q")
+  screen = render(edit session, edit game).text()
+  expect not session.has_quit() and screen.contains("★")
+}
+
 // Returns each screen that's drawn after these keys, until nothing is moving.
 fn film_after(typed: Str) -> List<Text> {
   var game = App.new(), session = ui.Session.new((80, 24)), screens = List<Text>()

@@ -84,6 +84,19 @@ test "q goes back from the help, and the game is still there" {
   expect not session.has_quit() and screen.contains("★")
 }
 
+test "so does any other key, and nothing has changed" {
+  var game = App.new(), session = ui.Session.new((80, 24))
+  session.send_keys(" dddd")
+  _ = render(edit session, edit game)
+  before = game
+
+  // These are Enter, Tab, Backspace, Escape, an arrow, Delete, F1 and all that's printable.
+  named: List<Text> = ["\r", "\t", "\x7f", "\x1b", "\x1b[D", "\x1b[3~", "\x1bOP"]
+  session.send_keys("?" + each(named + List.filled_by(95, code => "{Char(u8(32 + code))}")))
+  _ = render(edit session, edit game)
+  expect not session.has_quit() and game == before
+}
+
 // Returns each screen that's drawn after these keys, until nothing is moving.
 fn film_after(typed: Str) -> List<Text> {
   var game = App.new(), session = ui.Session.new((80, 24)), screens = List<Text>()

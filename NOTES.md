@@ -27,5 +27,5 @@
 - A drop onto ice doesn't start a slide.
 - Undo goes back to just before the last snip, drop, soaking, homecoming or restart. It skips ordinary steps.
 - Every page is open from the start, and keeps its cuts and its best score until the program ends. A won page shows ●, or ★ for par or better.
-- The key that closes the help does nothing else, but `q` still quits.
+- The key that closes the help does nothing else, even if it's `q`.
 - While the terminal is too small, the game takes no keys but those that quit.

@@ -14,18 +14,23 @@ const rows = 24
 
 // This runs again after every key or timer, so it changes the game only inside a handler.
 pub fn show(edit game: App) {
-  if ui.is_pressed(:char('q')) or ui.is_pressed(:char('Q')) { ui.quit() }
   ui.with_size((width, height) => {
     if width >= columns and height >= rows {
       play(edit game)
     } else {
       // The game takes no keys here, so that nothing is cut unseen.
       ui.text("Please enlarge the terminal to {columns} by {rows}, or press q to quit.")
+      quit_on_q()
     }
   })
 }
 
+fn quit_on_q() {
+  if ui.is_pressed(:char('q')) or ui.is_pressed(:char('Q')) { ui.quit() }
+}
+
 fn play(edit game: App) {
+  if not game.is_showing_help { quit_on_q() }
   ui.on_event(event => {
     :key(key, :plain | :shift) = event else return false
     command: Command? = if game.is_showing_help { :toggle_help } else { keys.command_for(key) }

@@ -28,9 +28,14 @@ test "nothing is cut while the screen is too small to show where it would land" 
   expect render(edit session, edit game).text() == screen_after("")
 }
 
-test "q quits from the game, from the help and from a screen that's too small" {
-  var game = App.new(), session = ui.Session.new((each(79, 80), 24))
-  session.send_keys(each("", "?") + each("q", "Q"))
+test "q quits from the game, once the help is closed, and from a screen that's too small" {
+  (typed, width) = each(("", 80), ("?q", 80), ("", 79), ("?", 79), ("?", 1))
+  var game = App.new(), session = ui.Session.new((each(width, 80), 24))
+  session.send_keys(typed)
+  _ = render(edit session, edit game)
+  expect not session.has_quit()
+  session.resize((width, 24))
+  session.send_keys(each("q", "Q"))
   _ = render(edit session, edit game)
   expect session.has_quit()
 }

@@ -99,3 +99,9 @@ test "a key that the help doesn't list does nothing" {
     expect player.game == before
   }
 }
+
+test "Backspace undoes on a terminal that sends it as Ctrl-H" {
+  var player = Player.new(0)
+  player.press(" \x08")
+  expect player.journey().snips == 0
+}

@@ -105,3 +105,20 @@ test "Backspace undoes on a terminal that sends it as Ctrl-H" {
   player.press(" \x08")
   expect player.journey().snips == 0
 }
+
+test "each named key does what its letter does, however a terminal spells it" {
+  spellings: List<(Text, List<Text>)> = [
+    ("w", ["\x1b[A", "\x1bOA"]),
+    ("s", ["\x1b[B", "\x1bOB"]),
+    ("d", ["\x1b[C", "\x1bOC"]),
+    ("a", ["\x1b[D", "\x1bOD"]),
+    (" ", ["\r", "\x1bOM"]),
+    ("2", ["\t"]),
+    ("u", ["\x7f", "\x08"]),
+  ]
+  (letter, keys) = each(spellings)
+  start = if letter == "s" { " ddw" } else { " dds" }  // From here, the key changes something.
+  var player = Player.new(0)
+  player.press(start + each(keys))
+  expect player.game == after_typing(start + letter) and player.game != after_typing(start)
+}

@@ -29,3 +29,4 @@
 - Every page is open from the start, and keeps its cuts and its best score until the program ends. A won page shows ●, or ★ for par or better.
 - The key that closes the help does nothing else, even if it's `q`.
 - While the terminal is too small, the game takes no keys but those that quit.
+- A key that's held with Ctrl or Alt does nothing in the game or the help, but Ctrl-H is Backspace, Ctrl-C quits, Ctrl-Z suspends and Ctrl-L redraws.

@@ -1,6 +1,15 @@
 // What each key does.
-import extra/tui { Key }
+import extra/tui { Event, Key }
 import ./app { Command }
+
+// A key that's held with Ctrl or Alt isn't the game's, which leaves Ctrl-C and Ctrl-Z working.
+pub fn pressed(event: Event) -> Key? {
+  match event {
+    :key(key, :plain | :shift) => key
+    :key(:char('h'), :ctrl) => :backspace  // as some terminals send it
+    else => none
+  }
+}
 
 pub fn command_for(key: Key) -> Command? {
   match key {

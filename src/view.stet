@@ -32,7 +32,7 @@ fn quit_on_q() {
 fn play(edit game: App) {
   if not game.is_showing_help { quit_on_q() }
   ui.on_event(event => {
-    :key(key, :plain | :shift) = event else return false
+    key = keys.pressed(event) else return false
     command: Command? = if game.is_showing_help { :toggle_help } else { keys.command_for(key) }
     game.run(command else return false)
     true

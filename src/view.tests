@@ -95,8 +95,8 @@ test "so does any other key, and nothing has changed" {
   _ = render(edit session, edit game)
   before = game
 
-  // These are Enter, Tab, Backspace, Escape, an arrow, Delete, F1 and all that's printable.
-  named: List<Text> = ["\r", "\t", "\x7f", "\x1b", "\x1b[D", "\x1b[3~", "\x1bOP"]
+  // These are Enter, Tab, both Backspaces, Escape, an arrow, Delete, F1 and all that's printable.
+  named: List<Text> = ["\r", "\t", "\x7f", "\x08", "\x1b", "\x1b[D", "\x1b[3~", "\x1bOP"]
   session.send_keys("?" + each(named + List.filled_by(95, code => "{Char(u8(32 + code))}")))
   _ = render(edit session, edit game)
   expect not session.has_quit() and game == before

@@ -2,6 +2,7 @@
 import sockets { FakeSignals }
 import system { FakeEnv, FakeLog, FakeStdin, FakeStdout }
 import unix { FakeTerminal }
+import extra/tui
 
 with Env = FakeEnv.new(),
   Log = FakeLog.new(),
@@ -35,4 +36,24 @@ test "the terminal is put back after SIGTERM" {
 test "it says so if there's no terminal" {
   Terminal.attached = false
   expect main() == 1 and Log.lines.any(line => line.contains("can't use the terminal"))
+}
+
+// What a terminal with this TERM shows, once these keys are typed and nothing is in the air.
+fn shown_on(term: Str, keys: Str) -> List<tui.Run> {
+  Env.vars["TERM"] = term
+  Stdin.after(1s, keys)
+  Stdin.after(3s, "\x03")
+  expect main() == 130
+
+  // This is the sequence that leaves the full screen.
+  (drawn, _) = Stdout.out.cut_bytes("\x1b[?1049l")
+  var pane = tui.Pane.new(80, 24, 0)
+  _ = pane.push(drawn)
+  pane.frame(0).runs().flat_map(row => row)
+}
+
+test "water has waves on a terminal with only 16 colors" {
+  run_as_written()
+  water = shown_on("xterm", "n").filter(run => run.text.contains("~"))
+  expect not water.is_empty() and water.all(run => run.style.color != run.style.background)
 }

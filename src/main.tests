@@ -3,6 +3,7 @@ import sockets { FakeSignals }
 import system { FakeEnv, FakeLog, FakeStdin, FakeStdout }
 import unix { FakeTerminal }
 import extra/tui
+import ./solutions
 
 with Env = FakeEnv.new(),
   Log = FakeLog.new(),
@@ -56,4 +57,20 @@ test "water has waves on a terminal with only 16 colors" {
   run_as_written()
   water = shown_on("xterm", "n").filter(run => run.text.contains("~"))
   expect not water.is_empty() and water.all(run => run.style.color != run.style.background)
+}
+
+test "nothing is written in the color of its background, whatever colors the terminal has" {
+  run_as_written()
+  var scenes: List<Text> = ["?", " dddd".repeat(6)]  // the help, and a warning
+  for page, solution in solutions.all {
+    // Her last snip is shown, and then she's home.
+    scenes.push("n".repeat(page) + solution.cut_last(' ').0)
+    scenes.push("n".repeat(page) + solution)
+  }
+
+  runs = shown_on(each("xterm-256color", "xterm", "dumb"), each(scenes))
+  expect runs.any(run => run.text.contains("♀"))
+  for run in runs.filter(run => not run.text.is_blank()) {
+    expect run.style.color == :usual or run.style.color != run.style.background
+  }
 }

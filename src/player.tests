@@ -36,7 +36,9 @@ pub fn Player.settle(edit self) {
 pub fn Player.look(edit self) -> Screen { Screen.new(render(edit @session, edit @game)) }
 
 pub fn render(edit session: ui.Session, edit game: App) -> Frame {
-  session.render((edit provider) => with ui.View = edit provider { view.show(edit game) })
+  session.render((edit provider) => with ui.View = edit provider {
+    view.show(edit game, :true_color)
+  })
 }
 
 pub type Screen { lines: List<List<(Char, Style)>> }

@@ -1,5 +1,5 @@
 // How one cell looks. A cell is two columns of the terminal, which makes it nearly square.
-import extra/tui { Color, Style }
+import extra/tui { Color, Frame, Style }
 import ./grid { Spot }
 import ./paper { Ground, Paper }
 
@@ -62,6 +62,19 @@ fn color_of(paper: Paper) -> Color { mixed(paper, 0, 0) }
 fn solid(paper: Paper) -> Style {
   print = if paper is :pine | :ink | :sky { mixed(paper, 255, 22) } else { mixed(paper, 0, 28) }
   Style { color: color_of(paper), background: print, reverse: true }
+}
+
+// With only 16 colors, a shade of a paper comes out as the paper's own color, which hides its
+// print.
+pub fn darken_prints(edit frame: Frame) {
+  var lines = frame.runs()
+  for row, edit runs in lines {
+    for edit run in runs {
+      if run.style.reverse { run.style.background = desk }
+    }
+
+    frame.put_row(0, row, runs)
+  }
 }
 
 // Picks one of three prints for a spot, with no pattern that catches the eye.

@@ -1,4 +1,5 @@
-import extra/tui { Frame }
+import colors { ColorSupport }
+import extra/tui
 import ./player { Screen, Sight }
 
 fn sight_of(tile: Tile, row: Int) -> Sight {
@@ -24,4 +25,16 @@ test "white paper becomes ice, blue becomes water, and the rest becomes grass" {
   (r, g, b) = rgb(paper)
   expect paper.ground
     == if min(r, min(g, b)) >= 200 { :ice } else if b > max(r, g) { :water } else { :grass }
+}
+
+test "papers that become different ground never share a color, even with only 256 or 16" {
+  (a, b, palette) =
+    (each(Paper.all), each(Paper.all), each(ColorSupport.ansi256, ColorSupport.ansi16))
+  shown = [a, b].map(
+    paper => tui.format_runs(
+      [tui.Run { text: "x", style: Style { color: color_of(paper) } }],
+      palette,
+    )
+  )
+  expect a.ground == b.ground or shown[0] != shown[1]
 }

@@ -1,4 +1,5 @@
 // The screen, and the way from a key to the game.
+import colors { ColorSupport }
 import extra/term_ui as ui
 import extra/tui { Frame, Style }
 import ./app { App, Command }
@@ -13,10 +14,10 @@ const columns = 80
 const rows = 24
 
 // This runs again after every key or timer, so it changes the game only inside a handler.
-pub fn show(edit game: App) {
+pub fn show(edit game: App, palette: ColorSupport) {
   ui.with_size((width, height) => {
     if width >= columns and height >= rows {
-      play(edit game)
+      play(edit game, palette)
     } else {
       // The game takes no keys here, so that nothing is cut unseen.
       ui.text("Please enlarge the terminal to {columns} by {rows}, or press q to quit.")
@@ -29,7 +30,7 @@ fn quit_on_q() {
   if ui.is_pressed(:char('q')) or ui.is_pressed(:char('Q')) { ui.quit() }
 }
 
-fn play(edit game: App) {
+fn play(edit game: App, palette: ColorSupport) {
   if not game.is_showing_help { quit_on_q() }
   ui.on_event(event => {
     key = keys.pressed(event) else return false
@@ -39,13 +40,14 @@ fn play(edit game: App) {
   })
 
   if game.in_motion is not none and ui.every("motion", motion.tick) { game.advance_motion() }
-  ui.canvas((edit screen) => draw_centered(edit screen, game))
+  ui.canvas((edit screen) => draw_centered(edit screen, game, palette))
 }
 
-fn draw_centered(edit screen: Frame, game: App) {
+fn draw_centered(edit screen: Frame, game: App, palette: ColorSupport) {
   var frame = Frame.new((columns, rows))
   clear(edit frame)
   draw(edit frame, game)
+  if palette == :ansi16 { tiles.darken_prints(edit frame) }
   clear(edit screen)
   screen.put_frame((screen.columns - columns) / 2, (screen.rows - rows) / 2, frame)
 }

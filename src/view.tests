@@ -1,4 +1,5 @@
-import ./player { render }
+import ./grid
+import ./player { Screen, render }
 import ./solutions
 
 // Returns the text on the screen after these keys are typed.
@@ -134,4 +135,19 @@ test "a piece becomes ground only once it has fluttered down" {
 test "she's seen all the way down her drop" {
   expect rows_of('♀', film_after(" dddd".repeat(6) + "d"))
     == List.filled_by(12, fallen => 7 + fallen)
+}
+
+test "16 colors show the same picture, with the same paper in each cell" {
+  var game = App.new(), session = ui.Session.new((80, 24))
+  session.send_keys("n".repeat(each(0..solutions.all.size)) + " dddd".repeat(3))
+  _ = render(edit session, edit game)
+  while game.in_motion is not none { game.advance_motion() }
+
+  full = render(edit session, edit game)
+  few = session.render((edit provider) => with ui.View = edit provider { show(edit game, :ansi16) })
+  expect few.text() == full.text()
+  (seen, expected) = (Screen.new(few), Screen.new(full))
+  for spot in grid.spots() {
+    expect seen.above(spot) == expected.above(spot) and seen.below(spot) == expected.below(spot)
+  }
 }

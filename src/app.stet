@@ -42,6 +42,24 @@ pub fn App.run(edit self, command: Command) {
       and @attempts[page].journey.offcuts == before.journey.offcuts
   }
 
+  claim match command {
+    :walk(direction) => @attempts[page].has_walked(before, direction)
+    :snip => @attempts[page].has_snipped(before, before.journey.plan(before.scissors))
+    :undo => @attempts[page].has_undone(before)
+    :restart => @attempts[page].has_restarted(before)
+    else => @attempts[page].has_same_trip(before)
+  }
+
+  // Only walking home earns a score, and a better one is never lost.
+  claim @attempts[page].best
+    == if command is :walk(_)
+        and before.journey.place != :home
+        and @attempts[page].journey.place == :home {
+          min(before.journey.snips, before.best else before.journey.snips)
+        } else {
+          before.best
+        }
+
   claim every other, attempt in old @attempts { other == page or @attempts.get(other) == attempt }
 
   if command is :undo | :restart | :turn_page(_) { @in_motion = none }

@@ -10,10 +10,12 @@ pub type Attempt {
   pub readonly best: Size? = none,  // the fewest snips that have brought her home
   earlier: List<Frozen<Journey>> = [],
 }
-  // Nothing else changes the journey, or what there is to undo.
-  claim every method except [snip, walk, undo, restart] {
-    @journey == old @journey and @earlier == old @earlier
-  }
+  claim every method except [snip, walk, undo, restart] { @has_same_trip(old self) }
+
+// Whether the journey, and what there is to undo, are as they were.
+pub spec fn Attempt.has_same_trip(self, before: Attempt) -> Bool {
+  @journey == before.journey and @earlier == before.earlier
+}
 
 pub fn Attempt.new(page: Page) -> Attempt {
   Attempt { journey: Journey.new(page), scissors: Scissors { shape: page.shapes[0] } }
@@ -27,8 +29,19 @@ spec fn Attempt.undoes_to(self, before: Attempt) -> Bool {
   last.value == before.journey and @earlier[..@earlier.size - 1] == before.earlier
 }
 
+// Whether she has made the cut that was planned, or done nothing if there was none.
+pub spec fn Attempt.has_snipped(self, before: Attempt, planned: Plan?) -> Bool {
+  plan = planned else return self == before
+  @journey.forest == plan.cut.forest
+    and @journey.offcuts == before.journey.offcuts.covered_by(plan.preview())
+    and @journey.snips == before.journey.snips + 1
+    and @journey.place == before.journey.place
+    and @undoes_to(before)
+}
+
 pub fn Attempt.snip(edit self) -> Plan? {
-  claim if result is none { self == old self } else { @undoes_to(old self) }
+  claim result == (old @journey).plan(old @scissors)
+  claim @has_snipped(old self, result)
 
   before = @journey
   plan = try @journey.snip(@scissors)
@@ -36,12 +49,18 @@ pub fn Attempt.snip(edit self) -> Plan? {
   plan
 }
 
+pub spec fn Attempt.has_walked(self, before: Attempt, direction: Direction) -> Bool {
+  @journey.has_walked(before.journey.place, direction)
+    and @journey.snips == before.journey.snips
+    and match (before.journey.place, @journey.place) {
+      (:above(_), :below(_) | :soaked(_) | :fallen(_)) | (:below(_), :soaked(_) | :home) =>
+        @undoes_to(before)
+      else => @earlier == before.earlier
+    }
+}
+
 pub fn Attempt.walk(edit self, direction: Direction) {
-  claim match (old @journey.place, @journey.place) {
-    (:above(_), :below(_) | :soaked(_) | :fallen(_)) | (:below(_), :soaked(_) | :home) =>
-      @undoes_to(old self)
-    else => @earlier == old @earlier
-  }
+  claim @has_walked(old self, direction)
 
   before = @journey
   @journey.walk(direction)
@@ -53,16 +72,24 @@ pub fn Attempt.walk(edit self, direction: Direction) {
   if @journey.place == :home { @best = min(@journey.snips, @best else @journey.snips) }
 }
 
+pub spec fn Attempt.has_undone(self, before: Attempt) -> Bool {
+  if before.earlier.is_empty() { self == before } else { before.undoes_to(self) }
+}
+
 pub fn Attempt.undo(edit self) {
-  claim if (old @earlier).is_empty() { self == old self } else { (old self).undoes_to(self) }
+  claim @has_undone(old self)
 
   if @earlier.pop() is some(before) { @journey = before.value }
 }
 
+pub spec fn Attempt.has_restarted(self, before: Attempt) -> Bool {
+  @journey == Journey.new(before.journey.page.value)
+    and if @journey == before.journey { self == before } else { @undoes_to(before) }
+}
+
 // This can be undone too.
 pub fn Attempt.restart(edit self) {
-  claim @journey == Journey.new(old @journey.page.value)
-  claim if @journey == old @journey { self == old self } else { @undoes_to(old self) }
+  claim @has_restarted(old self)
 
   fresh = Journey.new(@journey.page.value)
   if @journey != fresh { @earlier.push(Frozen.of(replace(edit @journey, fresh))) }

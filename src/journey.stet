@@ -149,7 +149,7 @@ pub fn Journey.snip(edit self, scissors: Scissors) -> Plan? {
 }
 
 // Whether she's where one step from `from` has to leave her.
-spec fn Journey.has_walked(self, from: Place, direction: Direction) -> Bool {
+pub spec fn Journey.has_walked(self, from: Place, direction: Direction) -> Bool {
   match from {
     :gate => if direction == :right { @has_stepped_ahead(from) } else { @place == from }
     :above(spot) => if direction == :right and spot.column == grid.width - 1 {

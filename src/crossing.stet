@@ -98,19 +98,71 @@ pub fn stride(offcuts: Sheet, from: Spot, direction: Direction, home_row: Row) -
   if can_stand(offcuts, spot) { :stands(spot) } else { :soaked(spot) }
 }
 
-// The spots from which she could get home. A slide can't always be retraced, so this searches
-// backward from the door.
-pub fn spots_leading_home(offcuts: Sheet, home_row: Row) -> Set<Spot> {
-  var last_stops = List<Spot>(), arrivals = Map<Spot, List<Spot>>()
-  for from in offcuts.spots().filter(spot => can_stand(offcuts, spot)) {
-    for direction in Direction.all {
-      match stride(offcuts, from, direction, home_row) {
-        :home => last_stops.push(from)
-        :stands(to) => arrivals.get_or_insert(to, []).push(from)
-        :refused | :soaked(_) => {}
-      }
+// Whether she can stand at `from`, and a step from there in one of these directions ends this way.
+spec fn can_end(
+  offcuts: Sheet,
+  from: Spot,
+  directions: [Direction],
+  home_row: Row,
+  ending: Stride,
+) -> Bool {
+  can_stand(offcuts, from)
+    and any direction in directions { stride(offcuts, from, direction, home_row) == ending }
+}
+
+// For each way that a step can end, the spots that it can start from.
+fn starts_by_ending(offcuts: Sheet, home_row: Row) -> Map<Stride, List<Spot>> {
+  claim every ending: Stride {
+    every spot: Spot {
+      (result.get(ending) is some(found) and found.has(spot))
+        == can_end(offcuts, spot, Direction.all, home_row, ending)
     }
   }
 
-  graph.reachable(last_stops, spot => arrivals.get(spot) else [])
+  var starts = Map<Stride, List<Spot>>()
+  standing = offcuts.spots().filter(spot => can_stand(offcuts, spot))
+  for done, from in standing {
+    invariant every ending: Stride {
+      every spot: Spot {
+        (starts.get(ending) is some(found) and found.has(spot))
+          == (standing[..done].has(spot)
+            and can_end(offcuts, spot, Direction.all, home_row, ending))
+      }
+    }
+
+    spec before = starts
+    for tried, direction in Direction.all {
+      invariant every ending: Stride {
+        every spot: Spot {
+          (starts.get(ending) is some(found) and found.has(spot))
+            == ((before.get(ending) is some(had) and had.has(spot))
+              or (spot == from
+                and can_end(offcuts, from, Direction.all[..tried], home_row, ending)))
+        }
+      }
+
+      starts.get_or_insert(stride(offcuts, from, direction, home_row), []).push(from)
+    }
+  }
+
+  starts
+}
+
+// Whether one step from `from` can end at home, or on one of `nearer`.
+spec fn leads_on(offcuts: Sheet, from: Spot, home_row: Row, nearer: [Spot]) -> Bool {
+  can_end(offcuts, from, Direction.all, home_row, :home)
+    or any to in nearer { can_end(offcuts, from, Direction.all, home_row, :stands(to)) }
+}
+
+// The spots from which she could get home. A slide can't always be retraced, so this searches
+// backward from the door.
+pub fn spots_leading_home(offcuts: Sheet, home_row: Row) -> Set<Spot> {
+  // Each spot is a step from home or from an earlier spot, and no such spot is left out.
+  claim every at, spot in result.keys() { leads_on(offcuts, spot, home_row, result.keys()[..at]) }
+  claim every spot: Spot {
+    if leads_on(offcuts, spot, home_row, result.keys()) { result.has(spot) }
+  }
+
+  starts = starts_by_ending(offcuts, home_row)
+  graph.reachable(starts.get(:home) else [], spot => starts.get(:stands(spot)) else [])
 }

@@ -6,6 +6,7 @@
 - **Where is home?** Just off the lower sheet's near edge, so that the offcuts really are the only ground.
 - **What do ice and water do?** She slides on ice, and can't cross water.
 - **Is she mirrored when she drops?** No. She drops straight down, so she has the whole sheet to cross.
+- **Should par be the fewest snips known?** It's left at 11 on The Brook and 13 on Lantern Night, though they can be won in 10 and 12. Lowering it would make those two stars harder to earn.
 
 ## Rules that must always hold
 1. Every bit of paper that leaves the forest is in exactly one falling piece, and keeps its color.

@@ -48,7 +48,7 @@ The proofs begin at a command and stop at the game's state, so they cover neithe
 ## What's only tested
 - That the screen is true. Tests type at the real view and read it cell by cell, with their own table of marks and colors. They check the preview in solved and in random games. In solved ones they also check both sheets, the girl, the house, the green arrows, the forecast and both ends of a piece's flight.
 - What each key does: that it chooses the shape that's then cut, or reaches the step, undo or restart that's proved above.
-- That every page can be won in its par. Par is the best that a search found, so it might be beaten.
+- That every page can be won in its par. Par isn't always the fewest snips: The Brook and Lantern Night can be won in one fewer, and others might be.
 - Which cells each shape has, which ground each paper becomes, and the order of the gusts.
 - Which spots lead home, which is compared with a slow search on random ground.
 - The hints, the side panel, the scores, the animation's length, and putting the terminal back.

@@ -82,6 +82,16 @@ test "a page that's won over par gets a dot, and not a star" {
   expect screen.places_of("● ○") == [(57, 2)] and screen.places_of("Best 8") == [(57, 4)]
 }
 
+test "a page that's won under par gets a star, and says so" {
+  (page, keys) = each(solutions.under_par)
+  var player = Player.new(page)
+  player.press(keys)
+  (screen, snips) = (player.look(), pages.all[page].par - 1)
+  expect screen.places_of("Home in {snips} snips! That beats par.") == [(1, 22)]
+  expect screen.places_of("★") == [(57 + 2 * page, 2)]
+  expect screen.places_of("Best {snips}") == [(57, 4)]
+}
+
 test "each page's advice fits on the screen" {
   page = each(0..pages.all.size)
   var player = Player.new(page)

@@ -11,7 +11,7 @@ pub data Page {
   home_row: Row,
   shapes: List<Shape>,
   gusts: List<Offset>,  // There's one for each snip, and then they repeat.
-  par: Size,            // The fewest snips that are known to win.
+  par: Size,            // A win in this many snips or fewer earns a star.
 } where shapes.size > 0 and gusts.size > 0
 
 pub const all: List<Page> = [

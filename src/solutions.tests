@@ -9,3 +9,15 @@ pub const all: List<Text> = [
   " dddwddddwwd ddd ddw aaaas2 ddssddddd4 ddwd2f ddw1 saaaaawwaaaaaas2 ssddddddddddddd4 aaaaaaaaaaaaaaaaaasaaw3f wddddddddddddddddds2 sa1 wdddddwdaaaaaaaaaaaaaaaaaaaaaaawa",
   " dddsdf dddwd ddd2f ddsdsf ssd3 ddd1 dddf aaaaaaawwawaaaaas3 wdddddsdssdddddddwd2f ddwd1f assaaaaaaaaawwawasf sssddddddsf dddwddwddddaasawasaaaasasawaaaasa",
 ]
+
+// Pages that can be won in one snip fewer, and how.
+pub const under_par: List<(Size, Text)> = [
+  (
+    4,
+    " ddddd ddddd2 dddd dddsdf waaasa1 wdddsdddwd sd2f aaawaaasaaaaa1 wdddddddsdddwddddd ddddaaaasaaaaaaaaaaaaawaaaaaaa",
+  ),
+  (
+    6,
+    " dddwddddwwd3 sdddsdddddd4 wwwwaaa1 sssaaaas4 sdddddddddddddwwwwaa1 sssdd4 saaaaaaaaaaaaaaaaaaawwwwds3 ssassddddddddddddddddddds4 aaaas1 aaaaaaaaaaaaaaawd4 sddddddddddddds1 dwddddddddaaasaawaaaaassaaaaawaaaaaawaawa",
+  ),
+]

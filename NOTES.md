@@ -27,6 +27,9 @@
 - She can't cut below. She refuses a step into water or onto the blank sheet, but a drop onto either, or a slide into water, ends the trip until it's undone.
 - A drop onto ice doesn't start a slide.
 - Undo goes back to just before the last snip, drop, soaking, homecoming or restart. It skips ordinary steps.
+- Undo and restart leave her shape, its flip and the page's best score as they are.
+- A green arrow is about the offcuts as they lie now. She may have to cut her way to it, and those pieces can spoil the way home.
+- At the far edge, the hint warns of a bad drop only while no row leads home.
 - Every page is open from the start, and keeps its cuts and its best score until the program ends. A won page shows ●, or ★ for par or better.
 - The key that closes the help does nothing else, even if it's `q`.
 - While the terminal is too small, the game takes no keys but those that quit.

@@ -38,22 +38,24 @@ For any step:
 - She leaves the forest only by stepping off its far edge, and drops straight down.
 - Below, she goes in a straight line, passes over nothing but ice, and only stands on grass or ice. A slide ends just at grass, the end of the paper, water or the door, and a step onto grass or ice is never refused.
 - She gets home when she walks or slides in at the door, and in no other way.
+- The spots that are found to lead home are just those from which some steps get her there.
 
 For any command:
+- The commands to walk, snip, undo and restart do so as described here, and no other moves her or changes what there is to undo.
 - Only a snip, an undo or a restart changes either sheet, and only on the open page.
 - Undo brings back the trip as it was just before the last snip, drop, soaking, homecoming or restart that changed it.
+- A page's best score changes only when she gets home, to that trip's snips if it's the first or has fewer.
 
 The proofs begin at a command and stop at the game's state, so they cover neither the keys nor the screen. They take the tables of shapes, papers and pages as given.
 
 ## What's only tested
 - That the screen is true. Tests type at the real view and read it cell by cell, with their own table of marks and colors. They check the preview in solved and in random games. In solved ones they also check both sheets, the girl, the house, the green arrows, the forecast and both ends of a piece's flight.
-- What each key does: that it chooses the shape that's then cut, or reaches the step, undo or restart that's proved above.
+- What each key does: that it chooses the shape that's then cut, turns the page, or gives the command that's proved above.
 - That every page can be won in its par. Par isn't always the fewest snips: The Brook and Lantern Night can be won in one fewer, and others might be.
 - Which cells each shape has, which ground each paper becomes, and the order of the gusts.
-- Which spots lead home, which is compared with a slow search on random ground.
-- The hints, the side panel, the scores, the animation's length, and putting the terminal back.
-
-How the colors look on a terminal with only 256 or 16 of them isn't tested.
+- That each page's advice is true of that page.
+- The hints, the side panel, the stars, the animation's length, and putting the terminal back.
+- With 256 or 16 colors, that no mark has the color of its background, and that grass, ice and water never share a color. How well they stand out depends on the terminal's theme.
 
 ## What's checked at run time
 Working out a step or a snip is proved never to panic, and a step to end. The rest of the program isn't proved free of panics or endless loops, and the claims are about calls that return. Ranges that the compiler couldn't prove are checked at run time.

@@ -1,12 +1,7 @@
 # Notes
 
 ## Open questions about the spec
-- **What if the draft would blow a piece off the sheet?** Every piece has to appear whole, so it stops at the sheet's edge. It's never clipped or wrapped.
-- **Who chooses a shape?** The player does, from a few patterns that each page offers.
-- **Where is home?** Just off the lower sheet's near edge, so that the offcuts really are the only ground.
-- **What do ice and water do?** She slides on ice, and can't cross water.
-- **Is she mirrored when she drops?** No. She drops straight down, so she has the whole sheet to cross.
-- **Should par be the fewest snips known?** It's left at 11 on The Brook and 13 on Lantern Night, though they can be won in 10 and 12. Lowering it would make those two stars harder to earn.
+- **Should `--book PATH` make missing folders?** Only the usual book's are made. A PATH in a missing folder is refused, since it's more likely a slip than a wish for a new book.
 
 ## Rules that must always hold
 1. Every bit of paper that leaves the forest is in exactly one falling piece, and keeps its color.
@@ -16,8 +11,18 @@
 5. A later piece covers an earlier one, and changes nothing else.
 6. She never walks through paper above, and below she only stands on grass or ice.
 7. Every page can be won in its par.
+8. Leaving and coming back changes nothing: every move, snip and undo then does just what it would have done had I stayed.
+9. No kill, failed save or second game ever spoils a book that was saved, and a refused file is never changed.
+10. Whatever book opens, each bit of paper that's gone from its forest has landed exactly once, and she's somewhere that she may be.
 
 ## Other rules
+- A piece that the draft would blow off the sheet stops at its edge. It's never clipped or wrapped.
+- The player chooses a shape, from a few that each page offers.
+- Home is just off the lower sheet's near edge.
+- She slides on ice, and can't cross water.
+- She drops straight down, and isn't mirrored.
+- Par needn't be the fewest snips, and may be beaten.
+- Planning a snip needn't be proved to end.
 - A piece is mirrored left to right, about the middle of the sheet, and then shifted.
 - Paper is joined by the sides of its cells, and not by corners. All four sides of the frame hold it.
 - A snip takes only the paper under the shape that's joined, within the shape, to the cell that she faces.
@@ -30,7 +35,18 @@
 - Undo and restart leave her shape, its flip and the page's best score as they are.
 - A green arrow is about the offcuts as they lie now. She may have to cut her way to it, and those pieces can spoil the way home.
 - At the far edge, the hint warns of a bad drop only while no row leads home.
-- Every page is open from the start, and keeps its cuts and its best score until the program ends. A won page shows ●, or ★ for par or better.
+- Every page is open from the start, and keeps its cuts and its best score in the book. A won page shows ●, or ★ for par or better.
 - The key that closes the help does nothing else, even if it's `q`.
 - While the terminal is too small, the game takes no keys but those that quit.
 - A key that's held with Ctrl or Alt does nothing in the game or the help, but Ctrl-H is Backspace, Ctrl-C quits, Ctrl-Z suspends and Ctrl-L redraws.
+- In the forest she looks different each way that she faces, even without color. Below, where facing does nothing, it isn't shown.
+- A homecoming has a brief celebration, and the one that wins the last unwon page has a larger one. Neither delays or swallows a key.
+- It keeps the open page and, for each page, both sheets, her place and facing, her shape and flip, the snips, the next gust, the best score and all that there is to undo. It reopens with the help closed and nothing in the air.
+- `q`, Ctrl-C, SIGTERM and a closed terminal lose nothing. A kill loses at most the last second's play, and Ctrl-Z saves before it suspends.
+- A missing or empty file is a new book, which is written before the game takes the screen.
+- A book that's damaged, isn't a book, can't be read, created or locked, or is open in another game is refused with one line and exit code 1. So is the usual book if it has no home.
+- A book that can be read and locked but not written opens, and its saves fail.
+- After a failed save, every screen says "Not saved" until one succeeds. It's tried again after further play, and at the end.
+- If the last try fails, the game says so, and exits with 1 in place of 0. Ctrl-C and signals keep their own exit codes.
+- A book that hasn't changed since it was saved isn't written again, so quitting it can't fail.
+- A book with 10,000 things to undo opens within two seconds.

@@ -2,7 +2,7 @@
 import math { pi }
 import extra/tui { Frame, Style }
 import ./draft
-import ./grid { Spot, height, width }
+import ./grid { Direction, Spot, height, width }
 import ./journey { Journey, Place, Plan }
 import ./motion { Flutter, Motion }
 import ./outlook
@@ -122,13 +122,20 @@ fn draw_girl(edit frame: Frame, journey: Journey, in_motion: Motion?) {
   }
 
   text = match journey.place {
-    :gate | :above(_) => if journey.facing == :left { "✂♀" } else { "♀✂" }
+    :gate | :above(_) => girl_facing(journey.facing)
     :below(_) | :home => "♀ "
     :soaked(_) => "♀≈"
     :fallen(_) => "♀?"
   }
 
   put(edit frame, point, tiles.girl(text))
+}
+
+table girl_facing(facing: Direction) -> Str {
+  :up    => "♀▲"
+  :down  => "♀▼"
+  :left  => "✂♀"
+  :right => "♀✂"
 }
 
 fn point_of_place(place: Place, page: Page) -> Point {

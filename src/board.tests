@@ -169,3 +169,10 @@ test "green arrows mark just the rows that lead home, and a pointer shows where 
 
   expect arrows_seen > 0
 }
+
+test "she looks different each way that she faces, even without color" {
+  (keys, look) = each(("w", "♀▲"), ("s", "♀▼"), ("da", "✂♀"), ("ad", "♀✂"))
+  var player = Player.new(0)
+  player.press(" dd" + keys)
+  expect player.look().places_of(look) == [(6, 7)]
+}

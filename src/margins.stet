@@ -10,7 +10,18 @@ import ./paper { Ground, Paper }
 import ./tiles { cream, faint, on_desk }
 
 const side = 57
-const key_help = "arrows walk  space snip  tab shape  f flip  u undo  n next page  ? help  q quit"
+
+const key_help: List<(Text, Text)> = [
+  ("arrows", "walk"),
+  ("space", "snip"),
+  ("tab", "shape"),
+  ("f", "flip"),
+  ("u", "undo"),
+  ("r", "restart"),
+  ("n", "page"),
+  ("?", "help"),
+  ("q", "quit"),
+]
 
 pub fn draw(edit frame: Frame, game: App) {
   journey = game.attempt().journey
@@ -23,7 +34,16 @@ pub fn draw(edit frame: Frame, game: App) {
 
   message = outlook.message(journey, game.is_finished())
   frame.put(1, 22, message.text, on_desk(color_of(message.mood)))
-  frame.put(1, 23, key_help, on_desk(faint))
+  draw_keys(edit frame, 23)
+}
+
+// There's no room for wider gaps, so the keys are bold to set them apart from what they do.
+fn draw_keys(edit frame: Frame, row: Int) {
+  frame.put(0, row, " ", on_desk(faint))
+  for (key, meaning) in key_help {
+    frame.append(key, tiles.heading)
+    frame.append(" {meaning} ", on_desk(faint))
+  }
 }
 
 table color_of(mood: Mood) -> Color {

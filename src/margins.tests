@@ -97,3 +97,9 @@ test "each page's advice fits on the screen" {
   var player = Player.new(page)
   expect player.look().places_of(pages.all[page].advice) == [(1, 22)]
 }
+
+test "the line of keys has r, and all of it fits" {
+  var player = Player.new(0)
+  expect player.look().text_at(0, 23, 80).trim()
+    == "arrows walk space snip tab shape f flip u undo r restart n page ? help q quit"
+}

@@ -7,6 +7,7 @@ import ./grid { Offset, Spot }
 import ./journey { Journey }
 import ./outlook { Mood }
 import ./paper { Ground, Paper }
+import ./scissors { Scissors }
 import ./tiles { cream, faint, on_desk }
 
 const side = 57
@@ -71,16 +72,23 @@ fn medal(page: Attempt) -> Str {
   if best <= page.journey.page.par { "★" } else { "●" }
 }
 
-// Lists the page's shapes, beside a picture of the chosen one as it's cut when she faces right.
+// Lists the page's shapes, with a picture beside the chosen one.
 fn draw_shapes(edit frame: Frame, top: Int, attempt: Attempt) {
   frame.put(side, top, "Scissors", tiles.heading)
   for index, shape in attempt.journey.page.shapes {
-    style = Style { ..on_desk(cream), reverse: shape == attempt.scissors.shape }
-    frame.put(side, top + 1 + index, " {index + 1} {shape.name}".pad_end(10), style)
+    (row, is_chosen) = (top + 1 + index, shape == attempt.scissors.shape)
+    style = Style { ..on_desk(cream), reverse: is_chosen }
+    frame.put(side, row, " {index + 1} {shape.name}".pad_end(10), style)
+    if is_chosen { draw_picture(edit frame, row, attempt.scissors) }
   }
+}
 
-  for spot in attempt.scissors.outline(Spot { column: 0, row: 1 }, :right) {
-    frame.put(side + 13 + 2 * spot.column, top + 1 + spot.row, "██", on_desk(tiles.wood))
+// Draws the shape as it's cut when she faces right. It may reach the rows of other names, so a line
+// joins it to its own.
+fn draw_picture(edit frame: Frame, row: Int, scissors: Scissors) {
+  frame.put(side + 10, row, "──", on_desk(faint))
+  for spot in scissors.outline(Spot { column: 0, row: 1 }, :right) {
+    frame.put(side + 13 + 2 * spot.column, row - 1 + spot.row, "██", on_desk(tiles.wood))
   }
 }
 

@@ -63,15 +63,27 @@ test "the legend shows each paper beside its ground, and each mark beside its me
 
 test "the side panel pictures the shape that she would cut" {
   var player = Player.new(each(3, 4, 7))  // These start in thick forest, and have every shape.
-  player.press(each("1", "2", "3") + each("", "f"))
+  number = each(1, 2, 3)
+  player.press("{number}" + each("", "f"))
   screen = player.look()
   gate_row = player.journey().page.gate_row
   for row in 0..3 {
     for column in 0..4 {
       is_cut = screen.above(Spot { column, row: gate_row - 1 + row }) is :to_be_cut(_)
-      expect screen.text_at(70 + 2 * column, 7 + row, 2) == if is_cut { "██" } else { "  " }
+      expect screen.text_at(70 + 2 * column, 5 + number + row, 2)
+        == if is_cut { "██" } else { "  " }
     }
   }
+}
+
+test "the picture is joined to the chosen shape's name, and all of it shows" {
+  (number, name, cells) = each((1, "strip", 4), (2, "hook", 4), (3, "square", 4), (4, "clover", 5))
+  var player = Player.new(6)
+  player.press("{number}" + each("", "f"))
+  screen = player.look()
+  expect screen.places_of("{name.pad_end(7)}── ██") == [(60, 6 + number)]
+  expect screen.places_of("──").size == 1 and screen.places_of("Scissors") == [(57, 6)]
+  expect screen.places_of("█").count(((column, _)) => column >= 57) == 2 * cells
 }
 
 test "a page that's won over par gets a dot, and not a star" {

@@ -77,11 +77,17 @@ pub fn App.run(edit self, command: Command) {
 }
 
 fn App.walk(edit self, direction: Direction) {
-  from = @attempt().journey.place
+  (from, was_finished) = (@attempt().journey.place, @is_finished())
   @attempts[@open_page].walk(direction)
   journey = @attempt().journey
-  if journey.place != from and not journey.is_cutting() {
-    @in_motion = motion.of_girl(from, journey.place)
+  if journey.place == from or journey.is_cutting() { return }
+  @in_motion = if journey.place == :home {
+    motion.of_homecoming(
+      from,
+      if @is_finished() and not was_finished { :book_won } else { :page_won },
+    )
+  } else {
+    motion.of_girl(from, journey.place)
   }
 }
 

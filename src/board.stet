@@ -1,6 +1,7 @@
 // Draws the framed forest, and the sheet below it.
 import math { pi }
 import extra/tui { Frame, Style }
+import ./confetti
 import ./draft
 import ./grid { Direction, Spot, height, width }
 import ./journey { Journey, Place, Plan }
@@ -55,6 +56,10 @@ pub fn draw(edit frame: Frame, journey: Journey, plan: Plan?, in_motion: Motion?
   // The next cut is drawn over whatever is still in the air, so that it's never hidden.
   if plan is some(next) { draw_plan(edit frame, next) }
   if journey.is_cutting() { draw_drops(edit frame, journey) }
+  if in_motion is some(moving) and moving.subject is :confetti(celebration) {
+    confetti.draw(edit frame, celebration, journey.page.home_row, moving.progress())
+  }
+
   draw_girl(edit frame, journey, in_motion)
 }
 
@@ -151,6 +156,6 @@ fn between(from: Point, to: Point, progress: F64) -> Point {
   (from.0 + nearest(F64(to.0 - from.0) * progress), from.1 + nearest(F64(to.1 - from.1) * progress))
 }
 
-fn nearest(distance: F64) -> Int {
+pub fn nearest(distance: F64) -> Int {
   distance.round().to_int() else panic("a distance on the screen is small")
 }

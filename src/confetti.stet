@@ -1,0 +1,51 @@
+// Draws a celebration. It stays on the two sheets, so the scores and the hint can still be read.
+import extra/tui { Color, Frame, Style }
+import ./board { forest_top, left, offcuts_top }
+import ./grid { Row, height, width }
+import ./motion { Celebration }
+import ./tiles
+
+const marks: List<Text> = ["✦", "◆", "✿"]
+const colors: List<Color> = [:rgb(255, 214, 80), :rgb(255, 130, 170), tiles.green, tiles.cream]
+
+pub fn draw(edit frame: Frame, celebration: Celebration, home_row: Row, progress: F64) {
+  draw_fountain(edit frame, offcuts_top + home_row, progress)
+  match celebration {
+    :page_won => draw_banner(edit frame, "Hooray!")
+    :book_won => {
+      draw_shower(edit frame, progress)
+      draw_banner(edit frame, "H O O R A Y !   Every page is won!")
+    }
+  }
+}
+
+// Scraps fly up from her door, and fall back.
+fn draw_fountain(edit frame: Frame, door: Int, progress: F64) {
+  for scrap in 0..18 {
+    (reach, lift) = (F64(4 + 2 * scrap), F64(1 + scrap * 3 % 7))
+    rise = lift * 4.0 * progress * (1.0 - progress)
+    put_scrap(edit frame, scrap, left + board.nearest(reach * progress), door - board.nearest(rise))
+  }
+}
+
+// Scraps start above the forest, and have all fallen past the lower sheet by the end.
+fn draw_shower(edit frame: Frame, progress: F64) {
+  depth = 31
+  fallen = board.nearest(F64(depth + offcuts_top + height) * progress)
+  for scrap in 0..200 {
+    put_scrap(edit frame, scrap, left + scrap * 29 % (2 * width), fallen - scrap.pow(2) / 7 % depth)
+  }
+}
+
+fn put_scrap(edit frame: Frame, scrap: Size, column: Int, row: Int) {
+  if [forest_top, offcuts_top].any(top => top <= row < top + height) {
+    frame.put(column, row, marks[scrap % marks.size], tiles.on_desk(colors[scrap % colors.size]))
+  }
+}
+
+// It hangs on the top of the frame.
+fn draw_banner(edit frame: Frame, words: Str) {
+  text = "  {words}  "
+  style = Style { ..tiles.heading, reverse: true }
+  frame.put(left + width - text.size / 2, forest_top - 1, text, style)
+}

@@ -1,0 +1,68 @@
+import ./motion
+import ./player { Player, Screen }
+import ./solutions
+
+fn scraps_on(screen: Screen) -> List<(Int, Int)> {
+  ["✦", "◆", "✿"].flat_map(mark => screen.places_of(mark))
+}
+
+// For how long there's confetti after these keys, and the most that's seen at once.
+fn confetti_after(keys: Str) -> (Duration, Int) {
+  var player = Player.new(0), time = 0s, most = 0
+  player.press(keys)
+  while player.game.in_motion is not none {
+    screen = player.look()
+    scraps = scraps_on(screen)
+    expect scraps.all(((column, row)) => 4 <= column < 52 and row is 2..=10 | 13..=21)
+    expect screen.places_of("♀").size == 1
+    if not scraps.is_empty() { time += motion.tick }
+    most = max(most, scraps.size)
+    player.wait(1)
+  }
+
+  expect scraps_on(player.look()).is_empty()
+  (time, most)
+}
+
+test "coming home brings a second of confetti, on every page" {
+  page = each(0..solutions.all.size)
+  (time, most) = confetti_after("n".repeat(page) + solutions.all[page])
+  expect time == 1080ms and 10 <= most <= 20
+}
+
+test "winning the last unwon page brings much more, whichever page that is" {
+  (time, most) =
+    confetti_after(each(solutions.all.join("n"), "p" + solutions.all.reversed().join("p")))
+  expect time == 2700ms and most >= 80
+}
+
+test "a later homecoming is celebrated briefly again" {
+  expect confetti_after(solutions.all.join("n") + "ua").0 == 1080ms
+}
+
+test "a slide in at the door is seen before the celebration" {
+  from = grid.Spot { column: 3, row: 0 }
+  var moving = motion.of_homecoming(:below(from), :page_won)
+  for _ in 0..4 {
+    expect moving.subject == :girl(:below(from))
+    moving = moving.advanced() else panic("it ended early")
+  }
+
+  expect moving.subject == :confetti(:page_won)
+}
+
+test "nothing else is celebrated, and undo, restart and turning the page clear the confetti" {
+  keys = each(" dddd".repeat(6) + "d", solutions.all[0] + each("u", "r", "n", "np"))
+  expect confetti_after(keys) == (0s, 0)
+}
+
+test "a key does the same during a celebration as after it" {
+  var hasty = Player.new(0), patient = Player.new(0)
+  (win, key) = (each(solutions.all[0], solutions.all.join("n")), each("u", "r", "n", "f", "?"))
+  hasty.press(win + key)
+  patient.press(win)
+  patient.settle()
+  patient.press(key)
+  hasty.settle()
+  expect hasty.game == patient.game
+}

@@ -4,17 +4,27 @@ import ./journey { Journey, Plan }
 import ./pages { Page }
 import ./scissors { Scissors }
 
+// Something that changed the journey.
+pub type Move = walk(Direction) | snip(Scissors) | restart
+
+// All that's needed to take a page up again. `moves` leaves out those that were undone.
+pub data Progress { moves: List<Move>, scissors: Scissors, best: Size? }
+
+// A journey that undo can bring back, and the moves that led to it from the stage before.
+data Stage { journey: Journey, moves: List<Move> }
+
 pub type Attempt {
   pub readonly journey: Journey,
   pub readonly scissors: Scissors,
   pub readonly best: Size? = none,  // the fewest snips that have brought her home
-  earlier: List<Frozen<Journey>> = [],
+  moves: List<Move> = [],           // since the last of `earlier`
+  earlier: List<Frozen<Stage>> = [],
 }
-  claim every method except [snip, walk, undo, restart] { @has_same_trip(old self) }
+  claim every method except [snip, walk, undo, restart, begin_stage] { @has_same_trip(old self) }
 
 // Whether the journey, and what there is to undo, are as they were.
 pub spec fn Attempt.has_same_trip(self, before: Attempt) -> Bool {
-  @journey == before.journey and @earlier == before.earlier
+  @journey == before.journey and @moves == before.moves and @earlier == before.earlier
 }
 
 pub fn Attempt.new(page: Page) -> Attempt {
@@ -26,7 +36,14 @@ pub fn Attempt.plan(self) -> Plan? { @journey.plan(@scissors) }
 // Whether one undo would bring back the journey that `before` had, with all that it could undo.
 spec fn Attempt.undoes_to(self, before: Attempt) -> Bool {
   last = @earlier.last() else return false
-  last.value == before.journey and @earlier[..@earlier.size - 1] == before.earlier
+  last.journey == before.journey
+    and last.moves == before.moves
+    and @earlier[..@earlier.size - 1] == before.earlier
+}
+
+// Records a move that undo will take back.
+fn Attempt.begin_stage(edit self, take before: Journey, move: Move) {
+  @earlier.push(Frozen.of(Stage { journey: before, moves: replace(edit @moves, [move]) }))
 }
 
 // Whether she has made the cut that was planned, or done nothing if there was none.
@@ -45,7 +62,7 @@ pub fn Attempt.snip(edit self) -> Plan? {
 
   before = @journey
   plan = try @journey.snip(@scissors)
-  @earlier.push(Frozen.of(before))
+  @begin_stage(before, :snip(@scissors))
   plan
 }
 
@@ -64,11 +81,11 @@ pub fn Attempt.walk(edit self, direction: Direction) {
 
   before = @journey
   @journey.walk(direction)
-  if @journey.place == before.place { return }
+  if @journey.place == before.place and @journey.facing == before.facing { return }
 
   // Undo skips ordinary steps, so that it gets back to the scissors quickly.
   is_ordinary = @journey.is_cutting() or (before.place, @journey.place) is (:below(_), :below(_))
-  if not is_ordinary { @earlier.push(Frozen.of(before)) }
+  if is_ordinary { @moves.push(:walk(direction)) } else { @begin_stage(before, :walk(direction)) }
   if @journey.place == :home { @best = min(@journey.snips, @best else @journey.snips) }
 }
 
@@ -79,7 +96,7 @@ pub spec fn Attempt.has_undone(self, before: Attempt) -> Bool {
 pub fn Attempt.undo(edit self) {
   claim @has_undone(old self)
 
-  if @earlier.pop() is some(before) { @journey = before.value }
+  if @earlier.pop() is some(before) { (@journey, @moves) = (before.journey, before.moves) }
 }
 
 pub spec fn Attempt.has_restarted(self, before: Attempt) -> Bool {
@@ -92,7 +109,7 @@ pub fn Attempt.restart(edit self) {
   claim @has_restarted(old self)
 
   fresh = Journey.new(@journey.page.value)
-  if @journey != fresh { @earlier.push(Frozen.of(replace(edit @journey, fresh))) }
+  if @journey != fresh { @begin_stage(replace(edit @journey, fresh), :restart) }
 }
 
 // Does nothing if the page doesn't have that many shapes.
@@ -107,3 +124,33 @@ pub fn Attempt.next_shape(edit self) {
 }
 
 pub fn Attempt.flip(edit self) { @scissors.is_flipped = not @scissors.is_flipped }
+
+pub fn Attempt.progress(self) -> Progress {
+  Progress {
+    moves: @earlier.flat_map(stage => stage.moves) + @moves,
+    scissors: @scissors,
+    best: @best,
+  }
+}
+
+// Plays the moves again by the rules, so that no book can hold a trip that couldn't be played.
+// Returns none if playing them wouldn't have left this progress.
+pub fn Attempt.resume(page: Page, progress: Progress) -> Attempt? {
+  var attempt = Attempt.new(page)
+  attempt.best = progress.best
+  for move in progress.moves {
+    match move {
+      :walk(direction) => attempt.walk(direction)
+      :snip(scissors) => {
+        if not page.shapes.has(scissors.shape) { return none }
+        attempt.scissors = scissors
+        _ = attempt.snip()
+      }
+      :restart => attempt.restart()
+    }
+  }
+
+  if not page.shapes.has(progress.scissors.shape) { return none }
+  attempt.scissors = progress.scissors
+  if attempt.progress() == progress { attempt } else { none }
+}

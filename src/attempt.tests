@@ -59,3 +59,45 @@ test "she only has the page's shapes" {
   attempt.next_shape()
   expect attempt.scissors.shape == :strip
 }
+
+test "her progress has each move that did something and wasn't undone" {
+  var attempt = in_a_meadow()
+  attempt.restart()
+  attempt.walk(:up)
+  for _ in 0..2 { _ = attempt.snip() }
+  for direction in [Direction.right, :up, :up] { attempt.walk(direction) }
+  attempt.flip()
+  _ = attempt.snip()
+  attempt.walk(:up)
+  attempt.undo()
+  attempt.restart()
+  expect attempt.progress() == Progress {
+    moves: [:snip(Scissors { shape: :strip }), :walk(:right), :walk(:up), :restart],
+    scissors: Scissors { shape: :strip, is_flipped: true },
+    best: none,
+  }
+}
+
+test "a page is resumed with all that there is to undo, and a best score that was undone" {
+  var attempt = in_a_meadow()
+  attempt.go_straight_home()
+  attempt.restart()
+  attempt.next_shape()
+  for _ in 0..each(0..11) { attempt.undo() }
+  expect Attempt.resume(attempt.journey.page.value, attempt.progress()) == attempt
+}
+
+test "progress that couldn't have been played isn't resumed" {
+  var attempt = in_a_meadow()
+  attempt.go_straight_home()
+  (won, clover) = (attempt.progress(), Scissors { shape: :clover })
+  forged = each(
+    Progress { ..won, moves: [:walk(:right)] },                        // into paper
+    Progress { ..won, moves: won.moves + [Move.snip(won.scissors)] },  // at home
+    Progress { ..won, moves: [:snip(clover)] },
+    Progress { ..won, scissors: clover },
+    Progress { ..won, best: none },
+    Progress { ..won, best: 7 },
+  )
+  expect Attempt.resume(attempt.journey.page.value, forged) is none
+}

@@ -1,5 +1,5 @@
 // The whole game: a book of pages, and what the player can do with it.
-import ./attempt { Attempt }
+import ./attempt { Attempt, Progress }
 import ./grid { Direction }
 import ./motion { Flutter, Motion }
 import ./pages
@@ -24,6 +24,14 @@ pub type App {
 } where open_page < attempts.size
 
 pub fn App.new() -> App { App { attempts: pages.all.map(page => Attempt.new(page)) } }
+
+// Returns none unless there's progress for each page, and all of it could have been played.
+pub fn App.resume(open_page: Size, progress: [Progress]) -> App? {
+  if progress.size != pages.all.size or open_page >= progress.size { return none }
+  var attempts = List<Attempt>()
+  for at, page in pages.all { attempts.push(try Attempt.resume(page, progress[at])) }
+  App { attempts, open_page }
+}
 
 pub fn App.attempt(self) -> read Attempt { @attempts[@open_page] }
 

@@ -1,0 +1,104 @@
+// Where books are kept: finding one, keeping other games out of it, and replacing it whole.
+import file_details
+import io
+import settings
+import ./app { App }
+import ./book { Flaw }
+
+pub type Reason =
+  | no_home
+  | in_use
+  | flawed(Flaw)
+  | unreadable(io.Error)
+  | uncreatable(io.Error)
+  | unlockable(io.Error)
+
+pub data Refusal { name: Text, reason: Reason }
+
+pub Refusal is Shown {
+  fn text(self) -> LogLine { "can't open the book {@name}: {explain(@reason)}" }
+}
+
+fn explain(reason: Reason) -> LogLine {
+  match reason {
+    :no_home => "it has no home, since neither XDG_STATE_HOME nor HOME is set"
+    :in_use => "it's open in another game"
+    :flawed(:not_a_book) => "it isn't a book"
+    :flawed(:damaged) => "it's damaged"
+    :unreadable(e) => "it can't be read ({e.reason})"
+    :uncreatable(e) => "it can't be created ({e.reason})"
+    :unlockable(e) => "its lock can't be created ({e.reason})"
+  }
+}
+
+fn refusal(path: Path, take reason: Reason) -> Refusal { Refusal { name: path.display(), reason } }
+
+// No other game can open the book until this is dropped, or the program ends.
+pub type OpenBook {
+  pub readonly path: Path,
+  lock: io.Lock,
+  on_disk: List<u8>?,  // none if that isn't known
+}
+
+pub fn usual_path() -> Path {
+  folder = usual_folder()
+    else fail Refusal { name: "~/.local/state/offcut-country/book", reason: :no_home }
+  path: Path = "{folder}/book"
+  io.make_folders(folder) catch e { fail refusal(path, :uncreatable(e)) }
+  path
+}
+
+fn usual_folder() -> Path? {
+  settings.path("XDG_STATE_HOME/offcut-country")
+    else settings.path("HOME/.local/state/offcut-country")
+}
+
+pub fn open(path: Path) -> (OpenBook, App) {
+  // This first look keeps a lock from being left beside a file that's none of ours.
+  _ = contents_of(path)
+  lock = lock_beside(path)
+  var opened = OpenBook { path, lock, on_disk: contents_of(path) }
+  if opened.on_disk is some(saved) {
+    game = book.decode(saved) catch flaw { fail refusal(path, :flawed(flaw)) }
+    return (opened, game)
+  }
+
+  opened.save(App.new()) catch e { fail refusal(path, :uncreatable(e)) }
+  (opened, App.new())
+}
+
+// Returns none if the file is missing or empty. Of a file that isn't a book, which might be huge,
+// it reads only the start.
+fn contents_of(path: Path) -> List<u8>? {
+  {
+    file = file_details.open_regular_file(path)
+    if file.read_exact(0, 1) is none { return none }
+    if file.read_exact(0, book.first_line.size) != book.first_line.bytes {
+      fail refusal(path, :flawed(:not_a_book))
+    }
+
+    file.read_all()
+  } catch io.Error(e) {
+    if e.reason == :missing { return none }
+    fail refusal(path, :unreadable(e))
+  }
+}
+
+// A save replaces the book's file, so the lock is on another. It's beside the real book, so that a
+// link leads to the same lock. That file is never removed, and means nothing unless it's locked.
+fn lock_beside(path: Path) -> io.Lock {
+  io.lock("{file_details.resolve_link(path)}.offcut-lock", 0s) catch e {
+    fail refusal(path, if e.reason == :busy { :in_use } else { :unlockable(e) })
+  }
+}
+
+// Whatever happens, the file has either this game or the one that it had before.
+pub fn OpenBook.save(edit self, game: App) {
+  saved = book.encode(game)
+  if @on_disk == saved { return }
+
+  // A save can fail after it has replaced the file.
+  @on_disk = none
+  io.save(@path, saved)
+  @on_disk = saved
+}

@@ -1,0 +1,102 @@
+import system { FakeDisk, FakeEnv }
+
+with Env = FakeEnv.new(), Fs, Disk, FileInfo, FileControl = FakeDisk.new()
+
+fn on_page(page: Int) -> App {
+  var game = App.new()
+  game.run(:turn_page(page))
+  game
+}
+
+fn reason_against(path: Path) -> Reason? {
+  _ = open(path) catch e { return e.reason }
+  none
+}
+
+test "a missing or empty file is a new book, which keeps what's saved in it" {
+  if each(true, false) { Fs.files["a"] = [] }
+  var (opened, game) = open("a")
+  expect game == App.new() and book.decode(io.read("a")) == game
+  opened.save(on_page(3))
+  _ = take opened
+  expect open("a").1 == on_page(3)
+  expect io.list_names(".") == ["a", "a.offcut-lock"]
+}
+
+test "an open book is refused by any of its names, even after it's saved" {
+  file_details.make_symlink("a", "link")
+  var (opened, _) = open(if each(true, false) { "a" } else { "link" })
+  opened.save(on_page(1))
+  expect reason_against("a") == :in_use and reason_against("link") == :in_use
+  expect reason_against("/here/a") == :in_use and reason_against("b") is none
+  _ = take opened
+  expect open("a").1 == on_page(1)
+}
+
+test "a file that isn't a book is left as it was, with nothing beside it" {
+  text = each("shopping list", "\n", "a much longer shopping list than that")
+  io.save("list", text)
+  expect reason_against("list") == :flawed(:not_a_book)
+  expect io.read_text("list") == text and io.list_names(".") == ["list"]
+}
+
+test "a damaged book is left as it was" {
+  saved = concat([book.encode(on_page(1)), "x"])
+  io.save("a", saved)
+  expect reason_against("a") == :flawed(:damaged) and io.read("a") == saved
+}
+
+test "a book that can't be read or created is refused" {
+  io.make_folders("folder")
+  io.save("private", book.encode(on_page(1)))
+  file_details.chmod("private", 0)
+  expect reason_against("private") is some(:unreadable(_))
+  expect reason_against("folder") is some(:unreadable(_))
+  expect reason_against("/dev/null") is some(:unreadable(_))
+  expect reason_against("missing/a") is some(:unlockable(_))
+  Fs.free_bytes = 0
+  expect reason_against("a") is some(:uncreatable(_)) and not io.exists("a")
+}
+
+test "a full disk doesn't keep a book from being opened, or left unchanged" {
+  _ = open("a")
+  Fs.free_bytes = 0
+  var (opened, game) = open("a")
+  opened.save(game)
+  expect opened.save(on_page(1)) fails io.Error { reason: :full, .. }
+}
+
+test "wherever a save fails, the book is whole, and going back to the old game is saved" {
+  var (opened, game) = open("a")
+  Fs.failing_changes = [each(0..8)]
+  opened.save(on_page(1)) catch _ {}
+  expect [game, on_page(1)].has(book.decode(io.read("a")))
+  Fs.failing_changes = []
+  opened.save(game)
+  expect book.decode(io.read("a")) == game
+}
+
+test "wherever the power fails in a save, the book opens as it was before or after" {
+  var (opened, _) = open("a")
+  opened.save(on_page(1))
+  Disk.power_loss_after = each(0..8)
+  opened.save(on_page(2)) catch _ {}
+  _ = take opened
+  Disk.restart(each(0..10))
+  expect [on_page(1), on_page(2)].has(open("a").1)
+}
+
+test "the usual book is under XDG_STATE_HOME, or if that's unset or empty, under HOME" {
+  Env.vars["HOME"] = "/home/ann"
+  if each(true, false) { Env.vars["XDG_STATE_HOME"] = "" }
+  _ = open(usual_path())
+  expect io.exists("/home/ann/.local/state/offcut-country/book")
+  Env.vars["XDG_STATE_HOME"] = "/deep/state"
+  _ = open(usual_path())
+  expect io.exists("/deep/state/offcut-country/book")
+}
+
+test "with neither, it has no home" {
+  if each(true, false) { Env.vars["HOME"] = "" }
+  expect usual_path() fails Refusal { reason: :no_home, .. }
+}

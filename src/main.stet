@@ -7,41 +7,64 @@ import screen_io { ScreenIo }
 import terminal
 import extra/term_ui as ui
 import ./app { App }
+import ./shelf { OpenBook }
 import ./view
 
-// Cut a way out of a paper forest, and walk home across the pieces.
-data Options is cli.Cli {}
+// Cut a way out of a paper forest, and walk home across the pieces. The game saves itself, and
+// opens where you left it.
+data Options {
+  book: cli.File?,  // keep the book in this file, in place of the usual one
+  no_save: Bool,    // read and write no book
+} where book is none or not no_save, "--book and --no-save can't be used together"
+
+Options is cli.Cli { book as "--book PATH" }
 
 // How long the program has to finish after a signal such as SIGTERM.
 const time_to_stop = 5s
 
-// Takes over the terminal, runs the view until it ends, and then puts the terminal back.
-fn run_on_screen(edit app: App) -> ui.Ending {
-  (ending, received) = terminal.full_screen(time_to_stop, screen => with ScreenIo = screen.io() {
-    palette = ScreenIo.palette()
-    ui.run(
-      edit app,
-      ui.Options { uses_mouse: false },
-      (edit draft, edit provider) => with ui.View = edit provider {
-        view.show(edit draft, palette)
-      },
-    )
-  })
-
-  // If a signal stopped the program, it exits by that signal once main has returned.
-  if received is some(signal) { Signals.exit_with_signal(signal) }
-  ending
+fn run_view(edit app: App) -> ui.Ending {
+  palette = ScreenIo.palette()
+  ui.run(
+    edit app,
+    ui.Options { uses_mouse: false },
+    (edit draft, edit provider) => with ui.View = edit provider { view.show(edit draft, palette) },
+  )
 }
 
-fn main() -> u8 {
-  _ = cli.read<Options>("offcut-country") catch e { return cli.report(e) }
-  var app = App.new()
-  ending = run_on_screen(edit app) catch e {
+// Takes over the terminal until the game ends, puts it back, and returns the exit code.
+fn play(take app: App, take book: OpenBook?) -> u8 {
+  var failure: io.Error? = none
+  (ending, received) = terminal.full_screen(time_to_stop, screen => with ScreenIo = screen.io() {
+    ended = run_view(edit app)
+
+    // Signals are caught only in here, so a second hangup can't cut the last save short.
+    if edit book is some(opened) {
+      as_cleanup(() => opened.save(app)) catch e { failure = e }
+    }
+
+    ended
+  }) catch e {
     return io.report(1, "offcut-country: can't use the terminal: {e}")
   }
 
+  // If a signal stopped the program, it exits by that signal once main has returned.
+  if received is some(signal) { Signals.exit_with_signal(signal) }
+  if failure is some(e) {
+    Log.line("offcut-country: your latest play was not saved: {e}")
+  }
+
   match ending {
-    :quit => 0
+    :quit => if failure is none { 0 } else { 1 }
     :interrupted => 130  // as a shell reports Ctrl-C
   }
+}
+
+pub fn main() -> u8 {
+  options = cli.read<Options>("offcut-country") catch e { return cli.report(e) }
+  if options.no_save { return play(App.new(), none) }
+  (book, app) = shelf.open(options.book?.path() else shelf.usual_path()) catch e {
+    return io.report(1, "offcut-country: {e}. To play anyway, use --book PATH or --no-save.")
+  }
+
+  play(app, book)
 }

@@ -35,7 +35,7 @@ fn refusal(path: Path, take reason: Reason) -> Refusal { Refusal { name: path.di
 
 // No other game can open the book until this is dropped, or the program ends.
 pub type OpenBook {
-  pub readonly path: Path,
+  path: Path,
   lock: io.Lock,
   on_disk: List<u8>?,  // none if that isn't known
 }

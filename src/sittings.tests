@@ -1,0 +1,190 @@
+// These tests start, stop and restart the real main on a simulated machine.
+import extra/tui
+import server/scenarios {
+  HostProcess, becomes_true, read_file_bytes, start_command, wait, write_file,
+}
+import ./grid { Spot }
+import ./main
+import ./player { Screen }
+import ./solutions
+
+const usual_book = "/home/ann/.local/state/offcut-country/book"
+
+fn at_home(scene: fn()) {
+  scenarios.run(
+    main.main,
+    autostart: false,
+    settings: ["HOME=/home/ann", "COLORTERM=truecolor"],
+    scene,
+  )
+}
+
+fn frame_of(game: HostProcess) -> tui.Frame {
+  var pane = tui.Pane.new(80, 24, 0)
+  _ = pane.push(game.terminal_output().bytes)
+  pane.frame(0)
+}
+
+fn look(game: HostProcess) -> Screen { Screen.new(frame_of(game)) }
+
+fn shows(game: HostProcess, text: Str) -> Bool { frame_of(game).text().contains(text) }
+
+fn start(arguments: Str = "") -> HostProcess {
+  game = start_command(arguments, has_terminal: true)
+  expect becomes_true(2s, () => shows(game, "Snips"))
+  game
+}
+
+fn press(game: HostProcess, keys: Str) {
+  game.type_text(keys)
+  wait(20ms)
+}
+
+fn quit(game: HostProcess) {
+  game.type_text("q")
+  expect game.wait_for_exit(1s) == 0
+}
+
+fn expect_refusal(book: Str, why: Str) {
+  before = read_file_bytes(book)
+  game = start_command(if book == usual_book { "" } else { "--book {book}" }, has_terminal: true)
+  expect game.wait_for_exit(1s) == 1
+  expect game.terminal_output().trim_end()
+    == "offcut-country: can't open the book {book}: {why}. To play anyway, use --book PATH or --no-save."
+  expect read_file_bytes(book) == before
+}
+
+test "the game opens where it was left, with all that there is to undo" with scenarios {
+  at_home(() => {
+    first = start()
+    press(first, "nnn dddd dddd2fw")
+    wait(1s)
+    left = frame_of(first).runs()
+    quit(first)
+
+    game = start()
+    expect frame_of(game).runs() == left
+    expect shows(game, "A Fickle Breeze") and shows(game, "Snips 2")
+    expect shows(game, "Draft ↑  then calm  then ↓") and look(game).places_of("♀▲") == [(18, 6)]
+    hook = look(game).places_of("██").filter(((column, _)) => column >= 70)
+    expect hook.has((74, 7))
+    press(game, "u")
+    expect shows(game, "Snips 1")
+      and shows(game, "Draft ↓")
+      and look(game).places_of("♀✂") == [(10, 6)]
+    press(game, "u")
+    screen = look(game)
+    expect screen.places_of("♀✂") == [(2, 6)]
+      and grid.spots().all(spot => screen.above(spot) != :bare)
+    expect screen.places_of("██").filter(((column, _)) => column >= 70) == hook
+  })
+}
+
+test "Ctrl-C keeps a star, and the win that a restart put away" with scenarios {
+  at_home(() => {
+    first = start()
+    first.type_text(solutions.all[0] + "r\x03")
+    expect first.wait_for_exit(1s) == 130
+
+    game = start()
+    expect look(game).places_of("♀") == [(2, 7)]
+    expect shows(game, "Snips 0") and shows(game, "Best 7") and shows(game, "★")
+    press(game, "u")
+    expect shows(game, "Home in 7 snips")
+    press(game, "u")
+    expect look(game).places_of("♀") == [(4, 18)] and shows(game, "Best 7")
+  })
+}
+
+test "a closed terminal or SIGTERM loses nothing, with paper in the air or no room to show it"
+    with scenarios {
+  (ending, is_small) = (each("close", "hup", "term"), each(false, true))
+  at_home(() => {
+    first = start()
+    press(first, "n")
+    press(first, " ")
+    if is_small { first.resize(40, 10) }
+    match ending {
+      "close" => first.close_input()
+      "hup" => first.signal(:hup)
+      else => first.signal(:term)
+    }
+
+    expect first.wait_for_exit(1s) is not none
+    game = start()
+    expect shows(game, "Updraft") and shows(game, "Snips 1")
+    screen = look(game)
+    expect grid.spots().filter(spot => screen.above(spot) == :bare)
+      == List.filled_by(4, column => Spot { column, row: 6 })
+    ground = grid.spots().filter(spot => screen.below(spot) != :bare)
+    expect ground == List.filled_by(4, at => Spot { column: 20 + at, row: 4 })
+    expect ground.map(spot => screen.below(spot))
+      == [:ground(:bark), :ground(:fern), :ground(:fern), :ground(:fern)]
+  })
+}
+
+test "a book is open in one game at a time, even a suspended one, and other games go on"
+    with scenarios {
+  at_home(() => {
+    first = start("--book ./a")
+    press(first, " ")
+    expect_refusal("./a", "it's open in another game")
+    first.signal(:stop)
+    expect_refusal("./a", "it's open in another game")
+    first.signal(:cont)
+    for arguments in ["--book b", "--no-save"] {
+      other = start(arguments)
+      expect shows(other, "Snips 0")
+      press(other, " dddd ")
+      quit(other)
+    }
+
+    quit(first)
+    expect shows(start("--book a"), "Snips 1") and read_file_bytes(usual_book) is none
+  })
+}
+
+test "of games that start together on a new book, just one opens it" with scenarios {
+  at_home(() => {
+    games = List.filled_by(3, _ => start_command("", has_terminal: true))
+    wait(1s)
+    expect games.count(game => game.exit_code() == 1) == 2
+    expect games.count(game => shows(game, "Snips 0")) == 1
+  })
+}
+
+test "a damaged book and a shopping list are refused, and --no-save plays anyway" with scenarios {
+  at_home(() => {
+    first = start()
+    press(first, solutions.all[0] + "r")
+    quit(first)
+    var saved = read_file_bytes(usual_book) else panic("nothing was saved")
+    saved[saved.size / 2] ^= 1
+    write_file(usual_book, saved)
+    write_file("./list", "shopping list")
+    expect_refusal(usual_book, "it's damaged")
+    expect_refusal("./list", "it isn't a book")
+
+    game = start("--no-save")
+    press(game, " ")
+    quit(game)
+    expect read_file_bytes(usual_book) == saved
+  })
+}
+
+test "with no home, only the usual book is refused" with scenarios {
+  scenarios.run(main.main, autostart: false, settings: ["HOME="], () => {
+    refused = scenarios.run_command("")
+    expect refused.exit_code == 1 and refused.stdout == "" and refused.stderr.lines().size == 1
+    expect refused.stderr.contains("no home") and refused.stderr.contains("--no-save")
+    quit(start("--no-save"))
+    quit(start("--book a"))
+  })
+}
+
+test "both options together are a usage error" with scenarios {
+  at_home(() => {
+    expect scenarios.run_command("--book a --no-save").exit_code == 2
+    expect read_file_bytes("a") is none
+  })
+}

@@ -4,9 +4,11 @@
 import cli
 import io
 import screen_io { ScreenIo }
+import tasks
 import terminal
 import extra/term_ui as ui
 import ./app { App }
+import ./autosave { Autosave }
 import ./shelf { OpenBook }
 import ./view
 
@@ -22,26 +24,27 @@ Options is cli.Cli { book as "--book PATH" }
 // How long the program has to finish after a signal such as SIGTERM.
 const time_to_stop = 5s
 
-fn run_view(edit app: App) -> ui.Ending {
+// Runs the view until it ends, and returns the game as it then stands.
+fn run_view(take app: App) -> (ui.Ending, App) {
   palette = ScreenIo.palette()
-  ui.run(
+  ending = ui.run(
     edit app,
     ui.Options { uses_mouse: false },
     (edit draft, edit provider) => with ui.View = edit provider { view.show(edit draft, palette) },
   )
+  Autosave.close()
+  (ending, app)
 }
 
 // Takes over the terminal until the game ends, puts it back, and returns the exit code.
-fn play(take app: App, take book: OpenBook?) -> u8 {
+fn play(app: App, take book: OpenBook?) -> u8 {
   var failure: io.Error? = none
   (ending, received) = terminal.full_screen(time_to_stop, screen => with ScreenIo = screen.io() {
-    ended = run_view(edit app)
+    edit opened = book else return run_view(app).0
+    (_, (ended, last)) = tasks.all(() => autosave.run(edit opened), () => run_view(app))
 
     // Signals are caught only in here, so a second hangup can't cut the last save short.
-    if edit book is some(opened) {
-      as_cleanup(() => opened.save(app)) catch e { failure = e }
-    }
-
+    as_cleanup(() => opened.save(last)) catch e { failure = e }
     ended
   }) catch e {
     return io.report(1, "offcut-country: can't use the terminal: {e}")

@@ -188,3 +188,62 @@ test "both options together are a usage error" with scenarios {
     expect read_file_bytes("a") is none
   })
 }
+
+fn kill(game: HostProcess) {
+  game.signal(:kill)
+  expect game.wait_for_exit(1s) is not none
+}
+
+test "a killed game opens where it was, though her trip had ended" with scenarios {
+  at_home(() => {
+    first = start()
+    press(first, "n dddd dddd dddd dddd dddd ddddd")
+    wait(2s)
+    kill(first)
+
+    game = start()
+    fallen = frame_of(game).text()
+    press(game, "awsd")
+    expect fallen.contains("There's no ground here") and frame_of(game).text() == fallen
+    press(game, "u")
+    expect look(game).places_of("♀✂") == [(50, 8)] and shows(game, "Snips 6")
+  })
+}
+
+test "a kill in the midst of steady play on a slow disk loses at most a second" with scenarios {
+  (snips, delay) = (each(1..=12), each(0ms, 30ms, 60ms))
+  at_home(() => {
+    first = start()
+    scenarios.set_disk_fault(:slow(50ms), optional: true)
+    press(first, "n")
+    for _ in 0..snips {
+      wait(130ms)
+      press(first, "2 dd")
+    }
+
+    wait(delay)
+    kill(first)
+    game = start()
+    expect any kept in max(snips - 6, 0)..=snips { shows(game, "Snips {kept} ") }
+  })
+}
+
+test "keys don't wait for a slow disk, and leaving in the middle of a save loses nothing"
+    with scenarios {
+  is_signaled = each(false, true)
+  at_home(() => {
+    first = start()
+    scenarios.set_disk_fault(:slow(500ms))
+    for snips in 1..=3 {
+      press(first, " dddd")
+      expect shows(first, "Snips {snips}")
+    }
+
+    if is_signaled { first.signal(:hup) } else { first.type_text("q") }
+    wait(700ms)
+    if is_signaled { first.signal(:hup) }
+    expect first.wait_for_exit(5s) == if is_signaled { 129 } else { 0 }
+    scenarios.set_disk_fault(:ok)
+    expect shows(start(), "Snips 3")
+  })
+}

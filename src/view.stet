@@ -3,6 +3,7 @@ import colors { ColorSupport }
 import extra/term_ui as ui
 import extra/tui { Frame, Style }
 import ./app { App, Command }
+import ./autosave { Autosave }
 import ./board
 import ./help
 import ./keys
@@ -36,6 +37,7 @@ fn play(edit game: App, palette: ColorSupport) {
     key = keys.pressed(event) else return false
     command: Command? = if game.is_showing_help { :toggle_help } else { keys.command_for(key) }
     game.run(command else return false)
+    Autosave.offer(game)
     true
   })
 

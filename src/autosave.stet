@@ -1,0 +1,44 @@
+// Saves the game as it's played. That's a task of its own, so that no key waits for the disk.
+import tasks
+import ./app { App }
+import ./shelf { OpenBook }
+
+// The least time from the start of one save to the start of the next.
+const interval = 200ms
+
+const changed = tasks.Notify.new()
+
+// What the view and the saving task tell each other.
+pub shared port Autosave = Outbox { offer, close, is_closed, has_offer, begin_save }
+
+default Autosave = Outbox {}
+
+pub type Outbox { offered: App? = none, is_over: Bool = false }
+
+pub fn Outbox.offer(edit self, take game: App) {
+  @offered = game
+  changed.wake_all()
+}
+
+pub fn Outbox.close(edit self) {
+  @is_over = true
+  changed.wake_all()
+}
+
+pub fn Outbox.is_closed(self) -> Bool { @is_over }
+
+pub fn Outbox.has_offer(self) -> Bool { @offered is not none }
+
+pub fn Outbox.begin_save(edit self) -> App? { @offered.take() }
+
+// Saves the latest game that's offered, until the outbox is closed or this task is canceled.
+pub fn run(edit book: OpenBook) {
+  while changed.wait_until(() => Autosave.has_offer() or Autosave.is_closed()) {
+    if Autosave.is_closed() or tasks.is_canceled() { return }
+    game = Autosave.begin_save() else panic("only this task takes an offer")
+    _ = tasks.all(
+      () => book.save(game) catch _ {},  // It's tried again after further play, and at the end.
+      () => changed.wait_until(interval, () => Autosave.is_closed()),
+    )
+  }
+}

@@ -7,13 +7,22 @@ import ./shelf { OpenBook }
 const interval = 200ms
 
 const changed = tasks.Notify.new()
+pub const warning_changed = tasks.Notify.new()
 
 // What the view and the saving task tell each other.
-pub shared port Autosave = Outbox { offer, close, is_closed, has_offer, begin_save }
+pub shared port Autosave = Outbox {
+  offer,
+  close,
+  is_closed,
+  has_offer,
+  begin_save,
+  end_save,
+  has_failed,
+}
 
 default Autosave = Outbox {}
 
-pub type Outbox { offered: App? = none, is_over: Bool = false }
+pub type Outbox { offered: App? = none, did_last_save_fail: Bool = false, is_over: Bool = false }
 
 pub fn Outbox.offer(edit self, take game: App) {
   @offered = game
@@ -31,14 +40,27 @@ pub fn Outbox.has_offer(self) -> Bool { @offered is not none }
 
 pub fn Outbox.begin_save(edit self) -> App? { @offered.take() }
 
+pub fn Outbox.end_save(edit self, is_saved: Bool) {
+  if @did_last_save_fail == is_saved { warning_changed.wake_all() }
+  @did_last_save_fail = not is_saved
+}
+
+pub fn Outbox.has_failed(self) -> Bool { @did_last_save_fail }
+
 // Saves the latest game that's offered, until the outbox is closed or this task is canceled.
 pub fn run(edit book: OpenBook) {
   while changed.wait_until(() => Autosave.has_offer() or Autosave.is_closed()) {
     if Autosave.is_closed() or tasks.is_canceled() { return }
     game = Autosave.begin_save() else panic("only this task takes an offer")
     _ = tasks.all(
-      () => book.save(game) catch _ {},  // It's tried again after further play, and at the end.
+      () => Autosave.end_save(try_to_save(edit book, game)),
       () => changed.wait_until(interval, () => Autosave.is_closed()),
     )
   }
+}
+
+// Why a save failed is only reported for the last try, once the terminal is put back.
+fn try_to_save(edit book: OpenBook, game: App) -> Bool {
+  book.save(game) catch _ { return false }
+  true
 }

@@ -20,11 +20,14 @@ const text = """
     tab, 1 to 4          choose a shape          f      flip the shape
     u, z, backspace      undo                    r      restart the page
     n, p                 turn the page           q      quit
+
+  The game saves your book as you play, and opens where you left it.
+  Start it with --book PATH for another book, or with --no-save for none.
   """
 
 pub fn draw(edit frame: Frame) {
-  frame.put(4, 1, "THE OFFCUT COUNTRY", tiles.heading)
+  frame.put(4, 0, "THE OFFCUT COUNTRY", tiles.heading)
   frame.append("  ✂" + " -".repeat(25), tiles.on_desk(tiles.wood))
-  for row, line in text.lines() { frame.put(4, 3 + row, line, tiles.on_desk(tiles.cream)) }
-  frame.put(4, 22, "Press any key to go back.", tiles.on_desk(tiles.faint))
+  for row, line in text.lines() { frame.put(4, 2 + row, line, tiles.on_desk(tiles.cream)) }
+  frame.put(4, 23, "Press any key to go back.", tiles.on_desk(tiles.faint))
 }

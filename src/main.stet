@@ -29,7 +29,7 @@ fn run_view(take app: App) -> (ui.Ending, App) {
   palette = ScreenIo.palette()
   ending = ui.run(
     edit app,
-    ui.Options { uses_mouse: false },
+    ui.Options { uses_mouse: false, redraw_on: autosave.warning_changed },
     (edit draft, edit provider) => with ui.View = edit provider { view.show(edit draft, palette) },
   )
   Autosave.close()

@@ -10,7 +10,7 @@ import ./paper { Ground, Paper }
 import ./scissors { Scissors }
 import ./tiles { cream, faint, on_desk }
 
-const side = 57
+pub const side = 57
 
 const key_help: List<(Text, Text)> = [
   ("arrows", "walk"),

@@ -247,3 +247,49 @@ test "keys don't wait for a slow disk, and leaving in the middle of a save loses
     expect shows(start(), "Snips 3")
   })
 }
+
+// A game whose first snip is saved, and whose second isn't.
+fn on_a_failing_disk(fault: scenarios.DiskFault) -> HostProcess {
+  game = start()
+  press(game, " ")
+  wait(1s)
+  expect not shows(game, "Not saved")
+  scenarios.set_disk_fault(fault)
+  press(game, "dddd ")
+  expect shows(game, "Snips 2") and becomes_true(2s, () => shows(game, "Not saved"))
+  game
+}
+
+test "if saving keeps failing, the game says so at the end, and the last good book stays"
+    with scenarios {
+  (fault, (key, exit_code)) =
+    (each(scenarios.DiskFault.full, scenarios.DiskFault.error), each(("q", 1), ("\x03", 130)))
+  at_home(() => {
+    game = on_a_failing_disk(fault)
+    game.type_text(key)
+    expect game.wait_for_exit(1s) == exit_code
+
+    // This is the sequence that leaves the full screen.
+    (_, some(after)) = game.terminal_output().cut_text("\x1b[?1049l") else panic("it wasn't left")
+    expect after.lines().size == 1 and after.contains("not saved") and after.contains(usual_book)
+    scenarios.set_disk_fault(:ok)
+    expect shows(start(), "Snips 1")
+  })
+}
+
+test "once the disk recovers, further play or quitting saves the book" with scenarios {
+  plays_on = each(true, false)
+  at_home(() => {
+    game = on_a_failing_disk(:full)
+    wait(5s)
+    scenarios.set_disk_fault(:ok)
+    expect shows(game, "Not saved")
+    if plays_on {
+      press(game, "d")
+      expect becomes_true(1s, () => not shows(game, "Not saved"))
+    }
+
+    quit(game)
+    expect shows(start(), "Snips 2")
+  })
+}

@@ -13,6 +13,7 @@ pub const faint = Color.rgb(150, 142, 134)
 pub const desk = Color.rgb(20, 18, 22)
 
 pub const heading = Style { ..on_desk(cream), bold: true }
+pub const alarm = Style { color: cream, background: red, bold: true }
 
 pub fn on_desk(color: Color) -> Style { Style { color, background: desk } }
 

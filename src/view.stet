@@ -13,6 +13,7 @@ import ./tiles
 
 const columns = 80
 const rows = 24
+const warning = "Not saved"
 
 // This runs again after every key or timer, so it changes the game only inside a handler.
 pub fn show(edit game: App, palette: ColorSupport) {
@@ -22,6 +23,7 @@ pub fn show(edit game: App, palette: ColorSupport) {
     } else {
       // The game takes no keys here, so that nothing is cut unseen.
       ui.text("Please enlarge the terminal to {columns} by {rows}, or press q to quit.")
+      if Autosave.has_failed() { ui.text(warning) }
       quit_on_q()
     }
   })
@@ -49,6 +51,9 @@ fn draw_centered(edit screen: Frame, game: App, palette: ColorSupport) {
   var frame = Frame.new((columns, rows))
   clear(edit frame)
   draw(edit frame, game)
+
+  // The game and the help both leave this place blank.
+  if Autosave.has_failed() { frame.put(margins.side, 1, warning, tiles.alarm) }
   if palette == :ansi16 { tiles.darken_prints(edit frame) }
   clear(edit screen)
   screen.put_frame((screen.columns - columns) / 2, (screen.rows - rows) / 2, frame)

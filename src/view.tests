@@ -151,3 +151,19 @@ test "16 colors show the same picture, with the same paper in each cell" {
     expect seen.above(spot) == expected.above(spot) and seen.below(spot) == expected.below(spot)
   }
 }
+
+test "the help explains saving, and all of it fits" {
+  text = screen_after("?")
+  expect text.contains("saves your book") and text.contains("--book PATH")
+  expect text.contains("--no-save for none.") and text.contains("Press any key to go back.")
+}
+
+test "the warning that a save failed hides nothing, on any screen" {
+  var game = App.new(), session = ui.Session.new((each(80, 79), 24))
+  session.send_keys(each("", "?", "pp4 ", solutions.all[0], solutions.all.join("n")))
+  before = render(edit session, edit game).text()
+  Autosave.end_save(false)
+  after = render(edit session, edit game).text()
+  expect after.count("Not saved") == 1 and not before.contains("Not saved")
+  expect after.replace("Not saved", "").words().list() == before.words().list()
+}

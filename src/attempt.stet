@@ -3,6 +3,7 @@ import ./grid { Direction }
 import ./journey { Journey, Plan }
 import ./pages { Page }
 import ./scissors { Scissors }
+import ./stack { Stack }
 
 // Something that changed the journey.
 pub type Move = walk(Direction) | snip(Scissors) | restart
@@ -16,9 +17,9 @@ data Stage { journey: Journey, moves: List<Move> }
 pub type Attempt {
   pub readonly journey: Journey,
   pub readonly scissors: Scissors,
-  pub readonly best: Size? = none,  // the fewest snips that have brought her home
-  moves: List<Move> = [],           // since the last of `earlier`
-  earlier: List<Frozen<Stage>> = [],
+  pub readonly best: Size? = none,          // the fewest snips that have brought her home
+  moves: List<Move> = [],                   // since the last of `earlier`
+  earlier: Stack<Frozen<Stage>> = Stack(),  // It has no limit, and each key copies the game.
 }
   claim every method except [snip, walk, undo, restart, begin_stage] { @has_same_trip(old self) }
 
@@ -35,10 +36,11 @@ pub fn Attempt.plan(self) -> Plan? { @journey.plan(@scissors) }
 
 // Whether one undo would bring back the journey that `before` had, with all that it could undo.
 spec fn Attempt.undoes_to(self, before: Attempt) -> Bool {
-  last = @earlier.last() else return false
+  stages = @earlier.items()
+  last = stages.last() else return false
   last.journey == before.journey
     and last.moves == before.moves
-    and @earlier[..@earlier.size - 1] == before.earlier
+    and stages[..stages.size - 1] == before.earlier.items()
 }
 
 // Records a move that undo will take back.
@@ -90,7 +92,7 @@ pub fn Attempt.walk(edit self, direction: Direction) {
 }
 
 pub spec fn Attempt.has_undone(self, before: Attempt) -> Bool {
-  if before.earlier.is_empty() { self == before } else { before.undoes_to(self) }
+  if before.earlier.items().is_empty() { self == before } else { before.undoes_to(self) }
 }
 
 pub fn Attempt.undo(edit self) {
@@ -126,11 +128,10 @@ pub fn Attempt.next_shape(edit self) {
 pub fn Attempt.flip(edit self) { @scissors.is_flipped = not @scissors.is_flipped }
 
 pub fn Attempt.progress(self) -> Progress {
-  Progress {
-    moves: @earlier.flat_map(stage => stage.moves) + @moves,
-    scissors: @scissors,
-    best: @best,
-  }
+  var moves = List<Move>()
+  @earlier.for_each(stage => moves.extend(stage.moves))
+  moves.extend(@moves)
+  Progress { moves, scissors: @scissors, best: @best }
 }
 
 // Plays the moves again by the rules, so that no book can hold a trip that couldn't be played.

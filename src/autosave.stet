@@ -18,11 +18,17 @@ pub shared port Autosave = Outbox {
   begin_save,
   end_save,
   has_failed,
+  is_behind,
 }
 
 default Autosave = Outbox {}
 
-pub type Outbox { offered: App? = none, did_last_save_fail: Bool = false, is_over: Bool = false }
+pub type Outbox {
+  offered: App? = none,
+  is_saving: Bool = false,
+  did_last_save_fail: Bool = false,
+  is_over: Bool = false,
+}
 
 pub fn Outbox.offer(edit self, take game: App) {
   @offered = game
@@ -38,14 +44,24 @@ pub fn Outbox.is_closed(self) -> Bool { @is_over }
 
 pub fn Outbox.has_offer(self) -> Bool { @offered is not none }
 
-pub fn Outbox.begin_save(edit self) -> App? { @offered.take() }
+pub fn Outbox.begin_save(edit self) -> App? {
+  @is_saving = true
+  @offered.take()
+}
 
 pub fn Outbox.end_save(edit self, is_saved: Bool) {
   if @did_last_save_fail == is_saved { warning_changed.wake_all() }
   @did_last_save_fail = not is_saved
+  @is_saving = false
+  changed.wake_all()
 }
 
 pub fn Outbox.has_failed(self) -> Bool { @did_last_save_fail }
+
+pub fn Outbox.is_behind(self) -> Bool { not @is_over and (@has_offer() or @is_saving) }
+
+// Waits until all that was offered has been tried, unless the disk is stuck.
+pub fn catch_up() { _ = changed.wait_until(5s, () => not Autosave.is_behind()) }
 
 // Saves the latest game that's offered, until the outbox is closed or this task is canceled.
 pub fn run(edit book: OpenBook) {

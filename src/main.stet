@@ -40,7 +40,11 @@ fn run_view(take app: App) -> (ui.Ending, App) {
 fn play(app: App, take book: OpenBook?) -> u8 {
   var failure: io.Error? = none
   (ending, received) = terminal.full_screen(time_to_stop, screen => with ScreenIo = screen.io() {
-    edit opened = book else return run_view(app).0
+    edit opened = book else {
+      Autosave.close()
+      return run_view(app).0
+    }
+
     (_, (ended, last)) = tasks.all(() => autosave.run(edit opened), () => run_view(app))
 
     // Signals are caught only in here, so a second hangup can't cut the last save short.

@@ -9,6 +9,7 @@ import ./player { Screen }
 import ./solutions
 
 const usual_book = "/home/ann/.local/state/offcut-country/book"
+const leave_screen = "\x1b[?1049l"
 
 fn at_home(scene: fn()) {
   scenarios.run(
@@ -269,8 +270,7 @@ test "if saving keeps failing, the game says so at the end, and the last good bo
     game.type_text(key)
     expect game.wait_for_exit(1s) == exit_code
 
-    // This is the sequence that leaves the full screen.
-    (_, some(after)) = game.terminal_output().cut_text("\x1b[?1049l") else panic("it wasn't left")
+    (_, some(after)) = game.terminal_output().cut_text(leave_screen) else panic("it wasn't left")
     expect after.lines().size == 1 and after.contains("not saved") and after.contains(usual_book)
     scenarios.set_disk_fault(:ok)
     expect shows(start(), "Snips 1")
@@ -291,5 +291,24 @@ test "once the disk recovers, further play or quitting saves the book" with scen
 
     quit(game)
     expect shows(start(), "Snips 2")
+  })
+}
+
+test "a game that's killed while Ctrl-Z has it suspended loses nothing" with scenarios {
+  at_home(() => {
+    first = start()
+    press(first, " ")
+    press(first, "dddd \x1a")
+    expect becomes_true(1s, () => first.terminal_output().contains(leave_screen))
+    kill(first)
+    expect shows(start(), "Snips 2")
+  })
+}
+
+test "with no book, Ctrl-Z has nothing to wait for" with scenarios {
+  at_home(() => {
+    game = start("--no-save")
+    press(game, " \x1a")
+    expect game.terminal_output().contains(leave_screen)
   })
 }

@@ -17,6 +17,12 @@ const warning = "Not saved"
 
 // This runs again after every key or timer, so it changes the game only inside a handler.
 pub fn show(edit game: App, palette: ColorSupport) {
+  // A suspended game can't save, and may be killed long afterward. The key goes on to suspend it.
+  ui.intercept_keys(event => {
+    if event is :key(:char('z'), :ctrl) { autosave.catch_up() }
+    false
+  })
+
   ui.with_size((width, height) => {
     if width >= columns and height >= rows {
       play(edit game, palette)

@@ -25,8 +25,16 @@ pub type App {
 
 pub fn App.new() -> App { App { attempts: pages.all.map(page => Attempt.new(page)) } }
 
+// A journey accounts for the paper of its own page, so it matters which page that is.
+pub spec fn App.has_the_real_pages(self) -> Bool {
+  @attempts.size == pages.all.size
+    and every at, attempt in @attempts { attempt.journey.page.value == pages.all[at] }
+}
+
 // Returns none unless there's progress for each page, and all of it could have been played.
 pub fn App.resume(open_page: Size, progress: [Progress]) -> App? {
+  claim if result is some(game) { game.has_the_real_pages() }
+
   if progress.size != pages.all.size or open_page >= progress.size { return none }
   var attempts = List<Attempt>()
   for at, page in pages.all { attempts.push(try Attempt.resume(page, progress[at])) }

@@ -137,6 +137,8 @@ pub fn Attempt.progress(self) -> Progress {
 // Plays the moves again by the rules, so that no book can hold a trip that couldn't be played.
 // Returns none if playing them wouldn't have left this progress.
 pub fn Attempt.resume(page: Page, progress: Progress) -> Attempt? {
+  claim if result is some(resumed) { resumed.journey.page.value == page }
+
   var attempt = Attempt.new(page)
   attempt.best = progress.best
   for move in progress.moves {

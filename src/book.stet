@@ -22,6 +22,8 @@ fn seal(contents: Contents) -> List<u8> {
 }
 
 pub fn decode(saved: [u8]) -> App {
+  claim if succeeds { result.has_the_real_pages() }
+
   if not saved.starts_with(first_line) { fail Flaw.not_a_book }
   end = saved.size - 4
   if end < first_line.size or saved.be32(end) != crc.crc32(0, saved[..end]) { fail Flaw.damaged }

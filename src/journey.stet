@@ -27,7 +27,27 @@ pub type Journey {
   // She's never inside the forest's paper, and below she only stands on grass or ice.
   claim if @place is :above(spot) { not @forest.has(spot) }
   claim if @place is :below(spot) { crossing.can_stand(@offcuts, spot) }
+  claim if @place is :soaked(spot) { @offcuts.at(spot)?.ground == :water }
+  claim if @place is :fallen(spot) { not @offcuts.has(spot) }
   claim if @place == :gate { @facing == :right }
+
+  // Each bit of paper that's gone from the page has landed exactly once, and nothing else has.
+  claim any falls: Falls { falls.explain(@page.forest, @forest, @offcuts) }
+
+// Pieces in the order that they fell, and each as it landed.
+spec data Falls { pieces: List<Sheet>, landings: List<Sheet> }
+
+spec fn Falls.explain(self, whole: Sheet, forest: Sheet, offcuts: Sheet) -> Bool {
+  cutting.accounts_for(whole, forest, @pieces)
+    and have_landed(@pieces, @landings)
+    and every spot: Spot { offcuts.at(spot) == top_paper(@landings, spot) }
+}
+
+spec fn have_landed(pieces: [Sheet], landings: [Sheet]) -> Bool {
+  landings.size == pieces.size and every at, piece in pieces {
+    any shift: Offset { draft.is_carried(piece, shift, landings[at]) }
+  }
+}
 
 // What a snip would do. `landings` has each of the cut's pieces as it would lie below.
 pub data Plan { cut: cutting.Cut, landings: List<Sheet> }
@@ -54,6 +74,7 @@ pub fn Journey.new(page: Page) -> Journey {
   claim result.place == :gate and result.snips == 0
   claim every spot: Spot { not result.offcuts.has(spot) }
 
+  prove Falls { pieces: [], landings: [] }.explain(page.forest, page.forest, Sheet.blank())
   Journey {
     page: Frozen.of(page),
     forest: page.forest,
@@ -145,7 +166,47 @@ pub fn Journey.snip(edit self, scissors: Scissors) -> Plan? {
   @forest = plan.cut.forest
   @offcuts = @offcuts.covered_by(plan.preview())
   @snips += 1
+  prove every falls: Falls {
+    if falls.explain(@page.forest, old @forest, old @offcuts) {
+      falls.and_then(plan).explain(@page.forest, @forest, @offcuts)
+    }
+  } by {
+    one_more_snip(falls, plan, @page.forest, old @forest, old @offcuts, @offcuts)
+  }
+
   plan
+}
+
+spec fn Falls.and_then(self, plan: Plan) -> Falls {
+  Falls { pieces: @pieces + plan.cut.pieces, landings: @landings + plan.landings }
+}
+
+proof fn one_more_snip(
+  falls: Falls,
+  plan: Plan,
+  whole: Sheet,
+  forest: Sheet,
+  ground: Sheet,
+  covered: Sheet,
+) {
+  require falls.explain(whole, forest, ground)
+  require cutting.accounts_for(forest, plan.cut.forest, plan.cut.pieces)
+  require have_landed(plan.cut.pieces, plan.landings)
+  require every spot: Spot {
+    covered.at(spot) == (top_paper(plan.landings, spot) else ground.at(spot))
+  }
+
+  claim falls.and_then(plan).explain(whole, plan.cut.forest, covered)
+
+  prove every spot: Spot {
+    covered.at(spot) == top_paper(falls.landings + plan.landings, spot)
+  } by {
+    top_of_both(falls.landings, plan.landings, spot)
+  }
+}
+
+proof fn top_of_both(lower: [Sheet], upper: [Sheet], spot: Spot) {
+  claim top_paper(lower + upper, spot) == (top_paper(upper, spot) else top_paper(lower, spot))
 }
 
 // Whether she's where one step from `from` has to leave her.

@@ -54,6 +54,11 @@ fn usual_folder() -> Path? {
 }
 
 pub fn open(path: Path) -> (OpenBook, App) {
+  // Opening writes no book but one that it has locked, and has found missing or empty.
+  claim before OpenBook.save(_, _) { io.lock returned _ and last contents_of returned none }
+  claim never uses files except [files.read, io.lock, OpenBook.save]
+  claim if succeeds { io.lock returned _ }
+
   // This first look keeps a lock from being left beside a file that's none of ours.
   _ = contents_of(path)
   lock = lock_beside(path)
@@ -94,6 +99,9 @@ fn lock_beside(path: Path) -> io.Lock {
 
 // Whatever happens, the file has either this game or the one that it had before.
 pub fn OpenBook.save(edit self, game: App) {
+  claim never uses files except [io.save]
+  claim if succeeds { io.save never failed }
+
   saved = book.encode(game)
   if @on_disk == saved { return }
 

@@ -74,7 +74,6 @@ pub fn Journey.new(page: Page) -> Journey {
   claim result.place == :gate and result.snips == 0
   claim every spot: Spot { not result.offcuts.has(spot) }
 
-  prove Falls { pieces: [], landings: [] }.explain(page.forest, page.forest, Sheet.blank())
   Journey {
     page: Frozen.of(page),
     forest: page.forest,
@@ -200,13 +199,7 @@ proof fn one_more_snip(
 
   prove every spot: Spot {
     covered.at(spot) == top_paper(falls.landings + plan.landings, spot)
-  } by {
-    top_of_both(falls.landings, plan.landings, spot)
   }
-}
-
-proof fn top_of_both(lower: [Sheet], upper: [Sheet], spot: Spot) {
-  claim top_paper(lower + upper, spot) == (top_paper(upper, spot) else top_paper(lower, spot))
 }
 
 // Whether she's where one step from `from` has to leave her.

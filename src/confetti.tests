@@ -57,12 +57,14 @@ test "nothing else is celebrated, and undo, restart and turning the page clear t
 }
 
 test "a key does the same during a celebration as after it" {
-  var hasty = Player.new(0), patient = Player.new(0)
-  (win, key) = (each(solutions.all[0], solutions.all.join("n")), each("u", "r", "n", "f", "?"))
-  hasty.press(win + key)
-  patient.press(win)
-  patient.settle()
-  patient.press(key)
-  hasty.settle()
-  expect hasty.game == patient.game
+  var winner = Player.new(0)
+  winner.press(each(solutions.all[0], solutions.all.join("n")))
+  for key in ["u", "r", "n", "f", "?"] {
+    var hasty = copy winner, patient = copy winner
+    hasty.press(key)
+    hasty.settle()
+    patient.settle()
+    patient.press(key)
+    expect hasty.game == patient.game
+  }
 }

@@ -2,6 +2,8 @@ import random
 import ./keys
 import ./solutions
 
+const first_edition: [u8] = embed "first_edition.book"
+
 fn play(edit game: App, typed: Str) {
   for letter in typed.chars {
     game.run(keys.command_for(:char(letter)) else panic("{letter} does nothing"))
@@ -82,4 +84,11 @@ test "a good checksum doesn't open a book with the wrong pages, or an impossible
     },
   )
   expect flaw_of(seal(forged)) == :damaged
+}
+
+// A book holds moves, so a change to a page or a rule changes what old books mean.
+test "a book that the first release wrote still opens as it was left" {
+  game = decode(first_edition)
+  expect game == after_typing(solutions.all.join("n") + "nrnnnr1 dddd dddd2fw")
+  expect game.attempts.map(page => page.best else 0) == [7, 8, 7, 9, 11, 12, 13, 13]
 }

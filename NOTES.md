@@ -2,6 +2,7 @@
 
 ## Open questions about the spec
 - **Should `--book PATH` make missing folders?** Only the usual book's are made. A PATH in a missing folder is refused, since it's more likely a slip than a wish for a new book.
+- **Is every homecoming in a finished book a large celebration?** Only the one that wins the last unwon page is, since a book now stays finished for good.
 
 ## Rules that must always hold
 1. Every bit of paper that leaves the forest is in exactly one falling piece, and keeps its color.

@@ -5,10 +5,10 @@ A puzzle for the terminal. A paper girl cuts her way through a collage forest, a
     stet build
     tmp/main
 
-It needs a UTF-8 terminal of at least 80 by 24, and looks best with 256 colors or more. It saves nothing.
+It needs a UTF-8 terminal of at least 80 by 24, and looks best with 256 colors or more.
 
 ## Playing
-Face some paper. `╳╳` marks what you would cut, `↓↓` what would come loose from the frame and fall too, and `▒▒` where it would all land (`▒/` as ice, `▒≈` as water). Later pieces cover earlier ones.
+Face some paper: she shows as `♀✂` or `✂♀` facing right or left, and `♀▲` or `♀▼` facing up or down. `╳╳` marks what you would cut, `↓↓` what would come loose from the frame and fall too, and `▒▒` where it would all land (`▒/` as ice, `▒≈` as water). Later pieces cover earlier ones.
 
 Green, gold and brown become grass. White becomes ice, on which she slides until she meets grass, the end of the paper, or water. Blue becomes water, and she can't swim. When the offcuts make a way home, a green arrow shows where to step off the right edge.
 
@@ -23,6 +23,22 @@ Green, gold and brown become grass. White becomes ice, on which she slides until
 | `?`, `q` | help, quit |
 
 If you're stuck, src/solutions.tests has the keys that win each page.
+
+## Your book
+The game saves itself as you play, and opens where you left it, with every page's cuts, its best score and all that there is to undo. `q`, Ctrl-C, SIGTERM and a closed terminal lose nothing. A kill loses at most the last second's play, so long as the disk takes well under a second to save.
+
+The usual book is `$XDG_STATE_HOME/offcut-country/book` or, if that variable is unset or empty, `~/.local/state/offcut-country/book`.
+
+| Option | What it does |
+|-|-|
+| `--book PATH` | uses another file, in a folder that exists, for a second player or a fresh start. A missing or empty file is a new book |
+| `--no-save` | reads and writes no book |
+
+Beside a book is an empty file whose name ends in `.offcut-lock`, and while it's being saved, a hidden copy. Neither needs clearing away after a crash.
+
+A book that's damaged, isn't a book, can't be read or created, or is open in another game is refused with exit code 1, and left as it was. If a save fails during play, the last good book stays, and the screen says "Not saved" until one succeeds. The game tries again after your next move and at the end. If that last try fails it says so, and `q` exits with 1.
+
+A book holds the moves that you haven't undone, and opening it plays them again. So a later release that changes a page or a rule has to provide for old books.
 
 ## What's proved
 For any forest, draft and snip:
@@ -46,15 +62,23 @@ For any command:
 - Undo brings back the trip as it was just before the last snip, drop, soaking, homecoming or restart that changed it.
 - A page's best score changes only when she gets home, to that trip's snips if it's the first or has fewer.
 
-The proofs begin at a command and stop at the game's state, so they cover neither the keys nor the screen. They take the tables of shapes, papers and pages as given.
+For any book that opens, and all play after it:
+- Each bit of paper that's gone from a page's forest is in exactly one piece that landed, whole and mirrored, and the ground is just those pieces, one over another.
+- She isn't inside paper, and stands only on grass or ice. If she's soaked she's in water, and if she has drifted away there's no ground there.
+
+Opening a book writes one only after it has taken the lock and its reading of the file has found nothing. A book is only ever written by the library's all-or-nothing save. Telling an empty file from any other, and that the lock keeps other games out, are only tested.
+
+The proofs about play begin at a command and stop at the game's state, so they cover neither the keys nor the screen. They take the tables of shapes, papers and pages as given.
 
 ## What's only tested
+- That a saved book opens, as just the game that was left. Tests compare the whole state, after each key of each solution and in random games, and open a book that the first release wrote.
+- That each way of leaving saves, what's refused, and the "Not saved" warning. Tests run the real program on a simulated machine, with kills, second games and a full, failing or slow disk, and cut the power at each step of a save. The built program is closed, killed and reopened, and opens 10,000 things to undo within two seconds.
 - That the screen is true. Tests type at the real view and read it cell by cell, with their own table of marks and colors. They check the preview in solved and in random games. In solved ones they also check both sheets, the girl, the house, the green arrows, the forecast and both ends of a piece's flight.
 - What each key does: that it chooses the shape that's then cut, turns the page, or gives the command that's proved above.
 - That every page can be won in its par. Par isn't always the fewest snips: The Brook and Lantern Night can be won in one fewer, and others might be.
 - Which cells each shape has, which ground each paper becomes, and the order of the gusts.
 - That each page's advice is true of that page.
-- The hints, the side panel, the stars, the animation's length, and putting the terminal back.
+- The hints, the side panel, the stars, the celebrations, the animation's length, and putting the terminal back.
 - With 256 or 16 colors, that no mark has the color of its background, and that grass, ice and water never share a color. How well they stand out depends on the terminal's theme.
 
 ## What's checked at run time

@@ -1,8 +1,7 @@
 # Notes
 
 ## Open questions about the spec
-- **Should `--book PATH` make missing folders?** Only the usual book's are made. A PATH in a missing folder is refused, since it's more likely a slip than a wish for a new book.
-- **Is every homecoming in a finished book a large celebration?** Only the one that wins the last unwon page is, since a book now stays finished for good.
+- **Should Shift cut paper that she isn't facing yet?** The ticket's words say so, but only the cut that she faces is previewed, so that would break rule 3 and SPEC.md's "Its landing place is shown before the cut". The rule is kept: that press only turns her, and the next one cuts and steps. To do it in one press, either loosen rule 3 or preview every way that she could cut.
 
 ## Rules that must always hold
 1. Every bit of paper that leaves the forest is in exactly one falling piece, and keeps its color.
@@ -15,6 +14,8 @@
 8. Leaving and coming back changes nothing: every move, snip and undo then does just what it would have done had I stayed.
 9. No kill, failed save or second game ever spoils a book that was saved, and a refused file is never changed.
 10. Whatever book opens, each bit of paper that's gone from its forest has landed exactly once, and she's somewhere that she may be.
+11. One press makes at most one snip, and moves her at most one cell in the forest.
+12. A direction key without Shift, or a small letter for one, never cuts.
 
 ## Other rules
 - A piece that the draft would blow off the sheet stops at its edge. It's never clipped or wrapped.
@@ -31,6 +32,8 @@
 - Each snip uses up one gust, and a page's gusts repeat. There's no limit on snips.
 - At the gate she only faces right, and once she's in the forest she can't go back to it.
 - She can't cut below. She refuses a step into water or onto the blank sheet, but a drop onto either, or a slide into water, ends the trip until it's undone.
+- Shift with an arrow, or a capital `W`, `A`, `S`, `D`, `H`, `J`, `K` or `L`, makes an ordinary snip and steps into the gap, if she's facing paper that way. One undo takes back both. Otherwise it does just what it does without Shift.
+- Any other capital does what its small letter does.
 - A drop onto ice doesn't start a slide.
 - Undo goes back to just before the last snip, drop, soaking, homecoming or restart. It skips ordinary steps.
 - Undo and restart leave her shape, its flip and the page's best score as they are.
@@ -41,9 +44,11 @@
 - While the terminal is too small, the game takes no keys but those that quit.
 - A key that's held with Ctrl or Alt does nothing in the game or the help, but Ctrl-H is Backspace, Ctrl-C quits, Ctrl-Z suspends and Ctrl-L redraws.
 - In the forest she looks different each way that she faces, even without color. Below, where facing does nothing, it isn't shown.
-- A homecoming has a brief celebration, and the one that wins the last unwon page has a larger one. Neither delays or swallows a key.
+- The legend's samples of ice look like paper, and not like words: they're the two white papers as they look once they've landed.
+- A homecoming has a brief celebration, and only the one that wins the last unwon page has the large one. Neither delays or swallows a key.
 - It keeps the open page and, for each page, both sheets, her place and facing, her shape and flip, the snips, the next gust, the best score and all that there is to undo. It reopens with the help closed and nothing in the air.
 - `q`, Ctrl-C, SIGTERM and a closed terminal lose nothing. A kill loses at most the last second's play, and Ctrl-Z saves before it suspends.
+- `--book` makes no folders, so a PATH in a missing one is refused. Only the usual book's are made.
 - A missing or empty file is a new book, which is written before the game takes the screen.
 - A book that's damaged, isn't a book, can't be read, created or locked, or is open in another game is refused with one line and exit code 1. So is the usual book if it has no home.
 - A book that can be read and locked but not written opens, and its saves fail.

@@ -7,6 +7,7 @@ import ./pages
 pub type Command =
   | walk(Direction)
   | snip
+  | cut_through(Direction)
   | choose_shape(Int)
   | next_shape
   | flip
@@ -82,6 +83,7 @@ pub fn App.run(edit self, command: Command) {
   match command {
     :walk(direction) => @walk(direction)
     :snip => @snip()
+    :cut_through(direction) => @cut_through(direction)
     :choose_shape(index) => @attempts[@open_page].choose_shape(index)
     :next_shape => @attempts[@open_page].next_shape()
     :flip => @attempts[@open_page].flip()
@@ -115,6 +117,13 @@ fn App.snip(edit self) {
     pieces: plan.cut.pieces,
     gust: before.gust(),
   })
+}
+
+// Only the cut that she faces has had its landing shown, so paper any other way just turns her.
+// The step is an ordinary one, so undoing the snip takes it back too.
+fn App.cut_through(edit self, direction: Direction) {
+  if @attempt().journey.facing == direction { @snip() }
+  @walk(direction)
 }
 
 pub fn App.advance_motion(edit self) { @in_motion = @in_motion?.advanced() }

@@ -15,12 +15,17 @@ Green, gold and brown become grass. White becomes ice, on which she slides until
 | Keys | What they do |
 |-|-|
 | arrows, `wasd` or `hjkl` | walk, or turn to face paper |
+| Shift with an arrow, `WASD` or `HJKL` | snip the paper that she faces, and step into the gap |
 | space or Enter | snip |
 | Tab or `1` to `4`, and `f` | choose a shape, and flip it |
 | `u`, `z` or Backspace | undo |
 | `r` | restart the page |
 | `n`, `p` | next page, previous page |
 | `?`, `q` | help, quit |
+
+Hold Shift to cut her way through. Each cut is an ordinary snip, and one undo takes back both it and the step. If she isn't facing the paper yet, the first press only turns her, so that you see where it will land. Where there's no paper in the way, Shift makes no difference.
+
+**Caps Lock makes `wasd` and `hjkl` cut,** since it turns them into capitals.
 
 If you're stuck, src/solutions.tests has the keys that win each page.
 

@@ -15,11 +15,12 @@ const text = """
     White becomes ice. She slides to the end of it, or into what's next.
     Blue becomes water, and she can't swim.
 
-    arrows, wasd, hjkl   walk, or turn to face paper
-    space, enter         snip
-    tab, 1 to 4          choose a shape          f      flip the shape
-    u, z, backspace      undo                    r      restart the page
-    n, p                 turn the page           q      quit
+    arrows, wasd, hjkl         walk, or turn to face paper
+    shift+arrows, WASD, HJKL   the same, but cut through paper she faces
+    space, enter               snip
+    tab, 1 to 4                choose a shape       f   flip the shape
+    u, z, backspace            undo                 r   restart the page
+    n, p                       turn the page        q   quit
 
   The game saves your book as you play, and opens where you left it.
   Start it with --book PATH for another book, or with --no-save for none.

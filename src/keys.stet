@@ -3,8 +3,13 @@ import extra/tui { Event, Key }
 import ./app { Command }
 
 // A key that's held with Ctrl or Alt isn't the game's, which leaves Ctrl-C and Ctrl-Z working.
+// An arrow with Shift counts as its capital letter.
 pub fn pressed(event: Event) -> Key? {
   match event {
+    :key(:up, :shift) => :char('W')
+    :key(:down, :shift) => :char('S')
+    :key(:left, :shift) => :char('A')
+    :key(:right, :shift) => :char('D')
     :key(key, :plain | :shift) => key
     :key(:char('h'), :ctrl) => :backspace  // as some terminals send it
     else => none
@@ -20,6 +25,10 @@ pub fn command_for(key: Key) -> Command? {
     :enter => :snip
     :tab => :next_shape
     :backspace => :undo
+    :char('W' | 'K') => :cut_through(:up)
+    :char('S' | 'J') => :cut_through(:down)
+    :char('A' | 'H') => :cut_through(:left)
+    :char('D' | 'L') => :cut_through(:right)
     :char(letter) => command_for_letter(letter.lower_ascii())
     else => none
   }

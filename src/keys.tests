@@ -32,9 +32,39 @@ test "the pages turn both ways, and keep their cuts" {
   expect after_typing(" np").attempt().journey.snips == 1
 }
 
-test "arrows, both sets of letters and capitals all walk" {
-  (arrow, letters) = each((Key.up, "wkW"), (Key.down, "sjS"), (Key.left, "ahA"), (Key.right, "dlD"))
+test "arrows and both sets of small letters all walk" {
+  (arrow, letters) = each((Key.up, "wk"), (Key.down, "sj"), (Key.left, "ah"), (Key.right, "dl"))
   for letter in letters.chars { expect command_for(:char(letter)) == command_for(arrow) }
+}
+
+test "each direction key cuts the paper that she faces with Shift, and not without" {
+  (to_face_paper, letters, arrow) = each(
+    (" dw", ["w", "k"], "A"),
+    (" ds", ["s", "j"], "B"),
+    ("", ["d", "l"], "C"),
+    (" ddw wa", ["a", "h"], "D"),
+  )
+  var player = Player.new(0)
+  player.press("{to_face_paper}{letters[0]}{letters[1]}\x1b[{arrow}\x1bO{arrow}")
+  expect player.game == after_typing(to_face_paper) and player.game.attempt().plan() is not none
+
+  // The last two are Shift with the arrow, as xterm and rxvt send it.
+  player.press(each(each(letters).upper_ascii(), "\x1b[1;2{arrow}", "\x1b[{arrow.lower_ascii()}"))
+  expect player.game == after_typing("{to_face_paper} {letters[0]}")
+}
+
+test "Shift makes no difference to any other key" {
+  for letter in "BCEFGIMNOPQRTUVXYZ".chars {
+    expect command_for(:char(letter)) == command_for(:char(letter.lower_ascii()))
+  }
+
+  for key in [Key.enter, :tab, :backspace] { expect pressed(:key(key, :shift)) == key }
+}
+
+test "Shift doesn't cut if Ctrl or Alt is held too" {
+  var player = Player.new(0)
+  player.press(each("\x1b[1;6C", "\x1b[1;4C", "\x1bD"))
+  expect player.game == App.new()
 }
 
 test "space and Enter snip" {

@@ -158,6 +158,11 @@ test "the help explains saving, and all of it fits" {
   expect text.contains("--no-save for none.") and text.contains("Press any key to go back.")
 }
 
+test "the help lists the keys that cut through" {
+  text = screen_after("?")
+  expect text.contains("shift+arrows, WASD, HJKL") and text.contains("cut through paper she faces")
+}
+
 test "the warning that a save failed hides nothing, on any screen" {
   var game = App.new(), session = ui.Session.new((each(80, 79), 24))
   session.send_keys(each("", "?", "pp4 ", solutions.all[0], solutions.all.join("n")))

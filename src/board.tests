@@ -3,11 +3,11 @@ import ./crossing
 import ./player { Player, Screen }
 import ./solutions
 
-// Snips, and compares what changed with what the screen had promised.
-fn check_snip(edit player: Player) {
+// Snips with this key, and compares what changed with what the screen had promised.
+fn check_snip(edit player: Player, key: Str = " ") {
   (before, screen) = (player.journey(), player.look())
   snipped = player.game.attempt().plan()?.cut.pieces[0] else Sheet.blank()
-  player.press(" ")
+  player.press(key)
   after = player.journey()
   for spot in grid.spots() {
     if before.forest.at(spot) is some(paper) and not after.forest.has(spot) {
@@ -75,6 +75,20 @@ test "so does each snip of a long, aimless game, even with paper in the air" {
   }
 
   expect player.journey().snips >= 8
+}
+
+test "with Shift held, however she turns, nothing is cut that the screen hadn't shown" {
+  page = each(0..pages.all.size)
+  var player = Player.new(page), rng = random.new(page)
+  for _ in 0..200 {
+    key = "{rng.choice("WWAASSDDDD1234f".char_list()) else panic("there are keys to choose from")}"
+    var trial = copy player
+    trial.press(key)
+    does_cut = trial.journey().forest != player.journey().forest
+    if does_cut { check_snip(edit player, key) } else { player = trial }
+  }
+
+  expect player.journey().snips >= 5
 }
 
 test "both sheets and the girl are drawn truly, all the way out and home" {

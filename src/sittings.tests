@@ -81,6 +81,20 @@ test "the game opens where it was left, with all that there is to undo" with sce
   })
 }
 
+test "one undo takes back a cut with Shift and its step, even in the next sitting" with scenarios {
+  at_home(() => {
+    first = start()
+    press(first, "nnnDDDDDDDD2fwW")
+    quit(first)
+
+    game = start()
+    expect shows(game, "A Fickle Breeze")
+    expect shows(game, "Snips 3") and look(game).places_of("♀▲") == [(18, 5)]
+    press(game, "u")
+    expect shows(game, "Snips 2") and look(game).places_of("♀▲") == [(18, 6)]
+  })
+}
+
 test "Ctrl-C keeps a star, and the win that a restart put away" with scenarios {
   at_home(() => {
     first = start()

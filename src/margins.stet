@@ -111,7 +111,7 @@ fn draw_legend(edit frame: Frame, top: Int) {
   for index, ground in Ground.all {
     frame.put(side, top + index, ground.name.pad_end(7), on_desk(cream))
     for paper in Paper.all.filter(paper => paper.ground == ground) {
-      tile = tiles.forest(paper, Spot { column: 0, row: 0 })
+      tile = tiles.sample(paper)
       frame.append(tile.text, tile.style)
     }
   }

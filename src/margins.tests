@@ -61,6 +61,14 @@ test "the legend shows each paper beside its ground, and each mark beside its me
   expect screen.places_of("▒▒ will land here") == [(57, 20)]
 }
 
+test "the legend's samples of ice don't read as words" {
+  var player = Player.new(0)
+  screen = player.look()
+  expect screen.text_at(57, 14, 23).trim() == "grass  ^ » . ° ||"
+  expect screen.text_at(57, 15, 23).trim() == "ice    ////"
+  expect screen.text_at(57, 16, 23).trim() == "water  ~ ≈"
+}
+
 test "the side panel pictures the shape that she would cut" {
   var player = Player.new(each(3, 4, 7))  // These start in thick forest, and have every shape.
   number = each(1, 2, 3)

@@ -91,6 +91,13 @@ pub fn ground(paper: Paper, spot: Spot) -> Tile {
   Tile { text: texture(paper.ground)[grain(spot)], style: solid(paper) }
 }
 
+// For the legend. Among words, the white papers' prints would read as more words, so those are
+// hatched as ice.
+pub fn sample(paper: Paper) -> Tile {
+  text = if paper.ground == :ice { texture(:ice)[2] } else { prints(paper)[0] }
+  Tile { text, style: solid(paper) }
+}
+
 pub fn bare() -> Tile {
   Tile { text: "· ", style: Style { color: :rgb(72, 66, 72), background: :rgb(40, 36, 42) } }
 }

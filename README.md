@@ -62,7 +62,9 @@ For any step:
 - The spots that are found to lead home are just those from which some steps get her there.
 
 For any command:
-- The commands to walk, snip, undo and restart do so as described here, and no other moves her or changes what there is to undo.
+- The commands to walk, snip, cut through, undo and restart do so as described here, and no other moves her or changes what there is to undo.
+- Cutting through snips just when she's already facing paper that way. It then makes the cut that was worked out for the preview and moves her into the cell that she faced, and one undo takes back both. Otherwise it's a step like any other.
+- Apart from undo and restart, none makes more than one snip, or moves her more than one cell in the forest. A walk never cuts.
 - Only a snip, an undo or a restart changes either sheet, and only on the open page.
 - Undo brings back the trip as it was just before the last snip, drop, soaking, homecoming or restart that changed it.
 - A page's best score changes only when she gets home, to that trip's snips if it's the first or has fewer.
@@ -73,13 +75,13 @@ For any book that opens, and all play after it:
 
 Opening a book writes one only after it has taken the lock and its reading of the file has found nothing. A book is only ever written by the library's all-or-nothing save. Telling an empty file from any other, and that the lock keeps other games out, are only tested.
 
-The proofs about play begin at a command and stop at the game's state, so they cover neither the keys nor the screen. They take the tables of shapes, papers and pages as given.
+An arrow without Shift, or a small letter for one, is proved to stand for a walk. The other proofs about play begin at a command and stop at the game's state, so they cover neither the keys nor the screen. They take the tables of shapes, papers and pages as given.
 
 ## What's only tested
 - That a saved book opens, as just the game that was left. Tests compare the whole state, after each key of each solution and in random games, and open a book that the first release wrote.
 - That each way of leaving saves, what's refused, and the "Not saved" warning. Tests run the real program on a simulated machine, with kills, second games and a full, failing or slow disk, and cut the power at each step of a save. The built program is closed, killed and reopened, and opens 10,000 things to undo within two seconds.
-- That the screen is true. Tests type at the real view and read it cell by cell, with their own table of marks and colors. They check the preview in solved and in random games. In solved ones they also check both sheets, the girl, the house, the green arrows, the forecast and both ends of a piece's flight.
-- What each key does: that it chooses the shape that's then cut, turns the page, or gives the command that's proved above.
+- That the screen is true. Tests type at the real view and read it cell by cell, with their own table of marks and colors. They check the preview in solved and in random games, some with Shift held. In solved ones they also check both sheets, the girl, the house, the green arrows, the forecast and both ends of a piece's flight.
+- What each key does, with Shift and without: that it's read from the terminal, and chooses the shape that's then cut, turns the page, or gives the command that's proved above.
 - That every page can be won in its par. Par isn't always the fewest snips: The Brook and Lantern Night can be won in one fewer, and others might be.
 - Which cells each shape has, which ground each paper becomes, and the order of the gusts.
 - That each page's advice is true of that page.

@@ -49,9 +49,11 @@ pub fn App.is_finished(self) -> Bool { @attempts.all(page => page.best is not no
 pub fn App.run(edit self, command: Command) {
   spec page = old @open_page
   spec before = (old self).attempt()
+  spec does_snip = (command == :snip or command == :cut_through(before.journey.facing))
+    and before.plan() is not none
 
   // The view draws `before.plan()`, so a snip does what's drawn.
-  claim if command == :snip and before.plan() is some(plan) {
+  claim if does_snip and before.plan() is some(plan) {
     @attempts[page].journey.forest == plan.cut.forest
       and @attempts[page].journey.offcuts == before.journey.offcuts.covered_by(plan.preview())
   } else if command is not (:undo | :restart) {
@@ -62,14 +64,25 @@ pub fn App.run(edit self, command: Command) {
   claim match command {
     :walk(direction) => @attempts[page].has_walked(before, direction)
     :snip => @attempts[page].has_snipped(before, before.journey.plan(before.scissors))
+    :cut_through(direction) => if does_snip {
+      @attempts[page].has_cut_through(before)
+    } else {
+      @attempts[page].has_walked(before, direction)
+    }
     :undo => @attempts[page].has_undone(before)
     :restart => @attempts[page].has_restarted(before)
     else => @attempts[page].has_same_trip(before)
   }
 
+  // One press makes at most one snip, and moves her at most one cell in the forest.
+  claim if command is not (:undo | :restart) {
+    @attempts[page].journey.snips <= before.journey.snips + 1
+      and @attempts[page].journey.is_within_a_cell_of(before.journey.place)
+  }
+
   // Only walking home earns a score, and a better one is never lost.
   claim @attempts[page].best
-    == if command is :walk(_)
+    == if command is :walk(_) | :cut_through(_)
         and before.journey.place != :home
         and @attempts[page].journey.place == :home {
           min(before.journey.snips, before.best else before.journey.snips)

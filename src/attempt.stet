@@ -91,6 +91,14 @@ pub fn Attempt.walk(edit self, direction: Direction) {
   if @journey.place == :home { @best = min(@journey.snips, @best else @journey.snips) }
 }
 
+// Whether she has made one snip and stepped into the cell that she faced, as one thing to undo.
+pub spec fn Attempt.has_cut_through(self, before: Attempt) -> Bool {
+  @journey.snips == before.journey.snips + 1
+    and @journey.has_walked(before.journey.place, before.journey.facing)
+    and @journey.place != before.journey.place
+    and @undoes_to(before)
+}
+
 pub spec fn Attempt.has_undone(self, before: Attempt) -> Bool {
   if before.earlier.items().is_empty() { self == before } else { before.undoes_to(self) }
 }

@@ -216,6 +216,15 @@ pub spec fn Journey.has_walked(self, from: Place, direction: Direction) -> Bool 
   }
 }
 
+// Whether she's at most one cell from `from`, unless she has left the forest.
+pub spec fn Journey.is_within_a_cell_of(self, from: Place) -> Bool {
+  match (from, @place) {
+    (:gate, :above(end)) => end.column == 0 and end.row == @page.gate_row
+    (:above(start), :above(end)) => end == start or grid.share_a_side(start, end)
+    else => @place == from or not @is_cutting()
+  }
+}
+
 // Whether she has moved to the next cell if that's clear, and has otherwise stayed where she was.
 spec fn Journey.has_stepped_ahead(self, from: Place) -> Bool {
   if @place == from {

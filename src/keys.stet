@@ -34,6 +34,13 @@ pub fn command_for(key: Key) -> Command? {
   }
 }
 
+// A direction key without Shift only walks, and `App.run` claims that a walk never cuts.
+claim every key: Key {
+  if key is :up | :down | :left | :right | :char('w' | 'a' | 's' | 'd' | 'h' | 'j' | 'k' | 'l') {
+    pressed(:key(key, :plain)) == key and command_for(key) is some(:walk(_))
+  }
+}
+
 table command_for_letter(letter: Char) -> Command? {
   'w' or 'k' => :walk(:up)
   's' or 'j' => :walk(:down)

@@ -46,6 +46,8 @@ A book that's damaged, isn't a book, can't be read or created, or is open in ano
 A book holds the moves that you haven't undone, and opening it plays them again. So a later release that changes a page or a rule has to provide for old books.
 
 ## What's proved
+A key gives the game a command, such as "walk left" or "undo". The proofs about play say what each command does. Reading the keys and drawing the screen are only tested, as are the tables of shapes, papers and pages.
+
 For any forest, draft and snip:
 - A snip takes just the paper under her shape, turned and flipped as she holds it, that's joined within the shape to the cell that she faces. She can snip whenever she faces paper, and that always clears the cell.
 - Each cell that leaves the forest is in exactly one falling piece, with its color.
@@ -62,20 +64,21 @@ For any step:
 - The spots that are found to lead home are just those from which some steps get her there.
 
 For any command:
-- The commands to walk, snip, cut through, undo and restart do so as described here, and no other moves her or changes what there is to undo.
-- Cutting through snips just when she's already facing paper that way. It then makes the cut that was worked out for the preview and moves her into the cell that she faced, and one undo takes back both. Otherwise it's a step like any other.
+- Walking and snipping follow the rules above. Only they, cutting through, undo and restart move her or change what there is to undo.
+- Cutting through, which is Shift's command, snips just when she's already facing paper that way. It then makes the cut that was worked out for the preview and moves her into the cell that she faced, and one undo takes back both. Otherwise it's a step like any other.
 - Apart from undo and restart, none makes more than one snip, or moves her more than one cell in the forest. A walk never cuts.
 - Only a snip, an undo or a restart changes either sheet, and only on the open page.
-- Undo brings back the trip as it was just before the last snip, drop, soaking, homecoming or restart that changed it.
+- Restart puts her at the gate of a whole forest, with a blank sheet below and no snips.
+- Undo puts her, both sheets and the count of snips back to just before the last snip, drop, soaking, homecoming or restart. A restart that changed nothing doesn't count.
 - A page's best score changes only when she gets home, to that trip's snips if it's the first or has fewer.
 
 For any book that opens, and all play after it:
-- Each bit of paper that's gone from a page's forest is in exactly one piece that landed, whole and mirrored, and the ground is just those pieces, one over another.
+- Each bit of paper that's gone from a page's forest has landed exactly once, with its color, though it may since have been covered. There's no other ground. That the pieces have the shapes and places that you left them in is only tested.
 - She isn't inside paper, and stands only on grass or ice. If she's soaked she's in water, and if she has drifted away there's no ground there.
 
-Opening a book writes one only after it has taken the lock and its reading of the file has found nothing. A book is only ever written by the library's all-or-nothing save. Telling an empty file from any other, and that the lock keeps other games out, are only tested.
+Opening a book writes to it only if the game has taken its lock, and has found it missing or empty. Every save uses the library's all-or-nothing write. Telling an empty file from any other, and that the lock keeps other games out, are only tested.
 
-An arrow without Shift, or a small letter for one, is proved to stand for a walk. The other proofs about play begin at a command and stop at the game's state, so they cover neither the keys nor the screen. They take the tables of shapes, papers and pages as given.
+An arrow without Shift, or a small letter of `wasd` or `hjkl`, stands for a walk, and never for a cut. Which way each one sends her is only tested.
 
 ## What's only tested
 - That a saved book opens, as just the game that was left. Tests compare the whole state, after each key of each solution and in random games, and open a book that the first release wrote.

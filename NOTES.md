@@ -1,7 +1,7 @@
 # Notes
 
 ## Open questions about the spec
-- **Should Shift cut paper that she isn't facing yet?** The ticket's words say so, but only the cut that she faces is previewed, so that would break rule 3 and SPEC.md's "Its landing place is shown before the cut". The rule is kept: that press only turns her, and the next one cuts and steps. To do it in one press, either loosen rule 3 or preview every way that she could cut.
+None.
 
 ## Rules that must always hold
 1. Every bit of paper that leaves the forest is in exactly one falling piece, and keeps its color.
@@ -33,6 +33,7 @@
 - At the gate she only faces right, and once she's in the forest she can't go back to it.
 - She can't cut below. She refuses a step into water or onto the blank sheet, but a drop onto either, or a slide into water, ends the trip until it's undone.
 - Shift with an arrow, or a capital `W`, `A`, `S`, `D`, `H`, `J`, `K` or `L`, makes an ordinary snip and steps into the gap, if she's facing paper that way. One undo takes back both. Otherwise it does just what it does without Shift.
+- Toward paper that she isn't facing, Shift only turns her, so that the landing is shown before the cut.
 - Any other capital does what its small letter does.
 - A drop onto ice doesn't start a slide.
 - Undo goes back to just before the last snip, drop, soaking, homecoming or restart. It skips ordinary steps.
@@ -47,7 +48,7 @@
 - The legend's samples of ice look like paper, and not like words: they're the two white papers as they look once they've landed.
 - A homecoming has a brief celebration, and only the one that wins the last unwon page has the large one. Neither delays or swallows a key.
 - It keeps the open page and, for each page, both sheets, her place and facing, her shape and flip, the snips, the next gust, the best score and all that there is to undo. It reopens with the help closed and nothing in the air.
-- `q`, Ctrl-C, SIGTERM and a closed terminal lose nothing. A kill loses at most the last second's play, and Ctrl-Z saves before it suspends.
+- `q`, Ctrl-C, SIGTERM and a closed terminal lose nothing. A kill loses at most the last second's play, and Ctrl-Z saves before it suspends. But SIGTERM, a closed terminal and Ctrl-Z wait only five seconds for a stalled disk, so what's unsaved by then can be lost.
 - `--book` makes no folders, so a PATH in a missing one is refused. Only the usual book's are made.
 - A missing or empty file is a new book, which is written before the game takes the screen.
 - A book that's damaged, isn't a book, can't be read, created or locked, or is open in another game is refused with one line and exit code 1. So is the usual book if it has no home.

@@ -30,7 +30,7 @@ Hold Shift to cut her way through. Each cut is an ordinary snip, and one undo ta
 If you're stuck, src/solutions.tests has the keys that win each page.
 
 ## Your book
-The game saves itself as you play, and opens where you left it, with every page's cuts, its best score and all that there is to undo. `q`, Ctrl-C, SIGTERM and a closed terminal lose nothing. A kill loses at most the last second's play, so long as the disk takes well under a second to save.
+The game saves itself as you play, and opens where you left it, with every page's cuts, its best score and all that there is to undo. `q`, Ctrl-C, SIGTERM and a closed terminal lose nothing, and Ctrl-Z saves before it suspends. But SIGTERM, a closed terminal and Ctrl-Z wait only five seconds for a stalled disk, so what's unsaved by then can be lost. A kill loses at most the last second's play, so long as the disk takes well under a second to save.
 
 The usual book is `$XDG_STATE_HOME/offcut-country/book` or, if that variable is unset or empty, `~/.local/state/offcut-country/book`.
 

@@ -1,50 +1,13 @@
 // These tests start, stop and restart the real main on a simulated machine.
-import extra/tui
 import server/scenarios {
   HostProcess, becomes_true, read_file_bytes, start_command, wait, write_file,
 }
 import ./grid { Spot }
+import ./machine { at_home, frame_of, kill, leave_screen, look, press, quit, shows, start }
 import ./main
-import ./player { Screen }
 import ./solutions
 
 const usual_book = "/home/ann/.local/state/offcut-country/book"
-const leave_screen = "\x1b[?1049l"
-
-fn at_home(scene: fn()) {
-  scenarios.run(
-    main.main,
-    autostart: false,
-    settings: ["HOME=/home/ann", "COLORTERM=truecolor"],
-    scene,
-  )
-}
-
-fn frame_of(game: HostProcess) -> tui.Frame {
-  var pane = tui.Pane.new(80, 24, 0)
-  _ = pane.push(game.terminal_output().bytes)
-  pane.frame(0)
-}
-
-fn look(game: HostProcess) -> Screen { Screen.new(frame_of(game)) }
-
-fn shows(game: HostProcess, text: Str) -> Bool { frame_of(game).text().contains(text) }
-
-fn start(arguments: Str = "") -> HostProcess {
-  game = start_command(arguments, has_terminal: true)
-  expect becomes_true(2s, () => shows(game, "Snips"))
-  game
-}
-
-fn press(game: HostProcess, keys: Str) {
-  game.type_text(keys)
-  wait(20ms)
-}
-
-fn quit(game: HostProcess) {
-  game.type_text("q")
-  expect game.wait_for_exit(1s) == 0
-}
 
 fn expect_refusal(book: Str, why: Str) {
   before = read_file_bytes(book)
@@ -202,11 +165,6 @@ test "both options together are a usage error" with scenarios {
     expect scenarios.run_command("--book a --no-save").exit_code == 2
     expect read_file_bytes("a") is none
   })
-}
-
-fn kill(game: HostProcess) {
-  game.signal(:kill)
-  expect game.wait_for_exit(1s) is not none
 }
 
 test "a killed game opens where it was, though her trip had ended" with scenarios {

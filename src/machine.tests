@@ -1,0 +1,47 @@
+// Helpers for tests that run the real main on a simulated machine.
+import extra/tui
+import server/scenarios { HostProcess, becomes_true, start_command, wait }
+import ./main
+import ./player { Screen }
+
+pub const leave_screen = "\x1b[?1049l"
+
+pub fn at_home(scene: fn()) {
+  scenarios.run(
+    main.main,
+    autostart: false,
+    settings: ["HOME=/home/ann", "COLORTERM=truecolor"],
+    scene,
+  )
+}
+
+pub fn frame_of(game: HostProcess) -> tui.Frame {
+  var pane = tui.Pane.new(80, 24, 0)
+  _ = pane.push(game.terminal_output().bytes)
+  pane.frame(0)
+}
+
+pub fn look(game: HostProcess) -> Screen { Screen.new(frame_of(game)) }
+
+pub fn shows(game: HostProcess, text: Str) -> Bool { frame_of(game).text().contains(text) }
+
+pub fn start(arguments: Str = "") -> HostProcess {
+  game = start_command(arguments, has_terminal: true)
+  expect becomes_true(2s, () => shows(game, "Snips"))
+  game
+}
+
+pub fn press(game: HostProcess, keys: Str) {
+  game.type_text(keys)
+  wait(20ms)
+}
+
+pub fn quit(game: HostProcess) {
+  game.type_text("q")
+  expect game.wait_for_exit(1s) == 0
+}
+
+pub fn kill(game: HostProcess) {
+  game.signal(:kill)
+  expect game.wait_for_exit(1s) is not none
+}

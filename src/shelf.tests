@@ -100,3 +100,35 @@ test "with neither, it has no home" {
   if each(true, false) { Env.vars["HOME"] = "" }
   expect usual_path() fails Refusal { reason: :no_home, .. }
 }
+
+fn files_in(folder: Path) -> List<(Text, List<u8>)> {
+  io.list_names(folder).map(name => (copy name, io.read("{folder}/{name}")))
+}
+
+test "wherever its links are pointed afterward, a save changes just the book that was opened" {
+  // Each of these names leads to mine/book by these links, of which the first is then changed.
+  routes: List<(Path, List<(Path, Path)>, Path)> = [
+    ("link", [("link", "mine/book")], "theirs/book"),
+    ("/here/link", [("link", "/here/mine/book")], "/here/theirs/book"),
+    ("link", [("link", "second"), ("second", "mine/book")], "theirs/book"),
+    ("link", [("second", "mine/book"), ("link", "second")], "theirs/book"),
+    ("folder/book", [("folder", "mine/")], "theirs/"),
+    ("link", [("folder", "mine"), ("link", "folder/book")], "theirs"),
+    ("up/mine/book", [("up", "/here"), ("other/mine", "/here/theirs")], "other"),
+  ]
+  (name, links, new_target) = routes[each(0..routes.size)]
+  for folder in ["mine", "theirs", "other"] { io.make_folders("./{folder}") }
+  for (link, target) in links { file_details.make_symlink(target, link) }
+  if each(true, false) { io.save("mine/book", book.encode(on_page(1))) }
+  var (opened, _) = open(name)
+
+  // Their book may be missing, empty or just like mine, so its contents can't be what protects it.
+  theirs: List<List<u8>?> = [none, [], io.read("mine/book"), book.encode(on_page(2))]
+  if theirs[each(0..theirs.size)] is some(contents) { io.save("theirs/book", contents) }
+  before = files_in("theirs")
+  io.remove(links[0].0)
+  file_details.make_symlink(new_target, links[0].0)
+
+  opened.save(on_page(3))
+  expect files_in("theirs") == before and book.decode(io.read("mine/book")) == on_page(3)
+}

@@ -39,7 +39,7 @@ The usual book is `$XDG_STATE_HOME/offcut-country/book` or, if that variable is 
 | `--book PATH` | uses another file, in a folder that exists, for a second player or a fresh start. A missing or empty file is a new book |
 | `--no-save` | reads and writes no book |
 
-Beside a book is an empty file whose name ends in `.offcut-lock`, and while it's being saved, a hidden copy. Neither needs clearing away after a crash.
+If PATH is a link, or its folder is, the book is the file that it led to when the game opened. Beside a book is an empty file whose name ends in `.offcut-lock`, and while it's being saved, a hidden copy. Neither needs clearing away after a crash.
 
 A book that's damaged, isn't a book, can't be read or created, or is open in another game is refused with exit code 1, and left as it was. If a save fails during play, the last good book stays, and the screen says "Not saved" until one succeeds. The game tries again after your next move and at the end. If that last try fails it says so, and `q` exits with 1.
 

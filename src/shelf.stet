@@ -35,7 +35,7 @@ fn refusal(path: Path, take reason: Reason) -> Refusal { Refusal { name: path.di
 
 // No other game can open the book until this is dropped, or the program ends.
 pub type OpenBook {
-  path: Path,
+  path: Path,  // where its name led when it was opened
   lock: io.Lock,
   on_disk: List<u8>?,  // none if that isn't known
 }
@@ -61,8 +61,8 @@ pub fn open(path: Path) -> (OpenBook, App) {
 
   // This first look keeps a lock from being left beside a file that's none of ours.
   _ = contents_of(path)
-  lock = lock_beside(path)
-  var opened = OpenBook { path, lock, on_disk: contents_of(path) }
+  (real_path, lock) = find_and_lock(path)
+  var opened = OpenBook { path: real_path, lock, on_disk: contents_of(real_path) }
   if opened.on_disk is some(saved) {
     game = book.decode(saved) catch flaw { fail refusal(path, :flawed(flaw)) }
     return (opened, game)
@@ -91,10 +91,26 @@ fn contents_of(path: Path) -> List<u8>? {
 
 // A save replaces the book's file, so the lock is on another. It's beside the real book, so that a
 // link leads to the same lock. That file is never removed, and means nothing unless it's locked.
-fn lock_beside(path: Path) -> io.Lock {
-  io.lock("{file_details.resolve_link(path)}.offcut-lock", 0s) catch e {
+fn find_and_lock(path: Path) -> (Path, io.Lock) {
+  {
+    real_path = follow_links(path)
+    (real_path, io.lock("{real_path}.offcut-lock", 0s))
+  } catch e {
     fail refusal(path, if e.reason == :busy { :in_use } else { :unlockable(e) })
   }
+}
+
+// Follows the links to a file and to its folders. Unlike `io.real_path`, this leaves a relative
+// path relative, so it still works if the working folder is renamed.
+fn follow_links(path: Path) -> Path fails io.Error {
+  file = file_details.resolve_link(path)
+  (some(folder), some(name)) = (file.parent(), file.name()) else return file
+
+  // Some links, such as those in /proc, can only be followed by the system.
+  real_folder = follow_links(folder) catch io.Error { reason: :denied, .. } { return file }
+  if real_folder.display() == folder.display() { return file }
+  real_file: Path = "{real_folder}/{name}"
+  real_file.any_links()
 }
 
 // Whatever happens, the file has either this game or the one that it had before.

@@ -2,7 +2,7 @@
 import file_details
 import io
 import server/scenarios { HostProcess, read_file_bytes, wait, write_file }
-import ./machine { at_home, quit, shows, start }
+import ./machine { at_home, leave_screen, quit, shows, start }
 
 fn play(game: HostProcess, keys: Str) {
   game.type_text(keys)
@@ -66,5 +66,73 @@ test "the same goes for a link to the book's folder" with scenarios {
     play(game, "DDDD")
     quit(game)
     expect io.read("y/book") == io.read("b") and opens_with("x/book", "Snips 2")
+  })
+}
+
+// Quits, and returns the one line that says why the play wasn't saved.
+fn quit_unsaved(game: HostProcess) -> Text {
+  game.type_text("q")
+  expect game.wait_for_exit(1s) == 1
+  (_, some(after)) = game.terminal_output().cut_text(leave_screen) else panic("it wasn't left")
+  expect after.lines().size == 1 and after.contains("your latest play was not saved")
+  after
+}
+
+test "a backup that's copied over an open book is left alone, until it's moved away"
+    with scenarios {
+  is_moved = each(false, true)
+  with_two_books(() => {
+    game = start("--book a")
+    io.copy_file("b", "a")
+    play(game, "DDDD")
+    expect shows(game, "Not saved")
+    if is_moved {
+      io.rename("a", "c")
+      quit(game)
+      expect opens_with("a", "Snips 2") and opens_with("c", "Best 7")
+    } else {
+      expect quit_unsaved(game).contains("was changed outside this game")
+      expect opens_with("a", "Best 7")
+    }
+  })
+}
+
+test "with nothing to save, quitting says nothing of a file in the book's place" with scenarios {
+  keys = each("", "??")
+  with_two_books(() => {
+    game = start("--book a")
+    io.copy_file("b", "a")
+    play(game, keys)
+    quit(game)
+    expect game.terminal_output().ends_with(leave_screen) and opens_with("a", "Best 7")
+  })
+}
+
+test "a second game that got in when the lock was deleted keeps its play" with scenarios {
+  with_two_books(() => {
+    first = start("--book a")
+    io.remove("a.offcut-lock")
+    second = start("--book a")
+    play(second, "n" + "D".repeat(24))
+    quit(second)
+    play(first, "d")
+    expect shows(first, "Not saved")
+    expect quit_unsaved(first).contains("was changed outside this game")
+    expect opens_with("a", "Updraft") and opens_with("a", "Snips 6")
+  })
+}
+
+test "a book whose folder takes the place of this one's is left alone" with scenarios {
+  with_two_books(() => {
+    io.make_folders("x")
+    io.make_folders("y")
+    io.rename("a", "x/book")
+    io.rename("b", "y/book")
+    game = start("--book x/book")
+    io.rename("x", "old")
+    io.rename("y", "x")
+    play(game, "DDDD")
+    expect quit_unsaved(game).contains("was changed outside this game")
+    expect opens_with("x/book", "Best 7")
   })
 }

@@ -136,3 +136,37 @@ test "a book whose folder takes the place of this one's is left alone" with scen
     expect opens_with("x/book", "Best 7")
   })
 }
+
+test "a file that's put there while a save waits for a slow disk is left alone" with scenarios {
+  with_two_books(() => {
+    game = start("--book a")
+    scenarios.set_disk_fault(:slow(2s))
+    play(game, "d")
+    write_file("a", "shopping list")
+    wait(5s)
+    expect shows(game, "Not saved") and io.read_text("a") == "shopping list"
+  })
+}
+
+test "of two games that save one book at the same time, one does and the other says it didn't"
+    with scenarios {
+  delay = each(0ms, 30ms, 70ms)
+  with_two_books(() => {
+    first = start("--book a")
+    io.remove("a.offcut-lock")
+    second = start("--book a")
+    scenarios.set_disk_fault(:slow(50ms))
+    first.type_text("d")
+    wait(delay)
+    play(second, "n")
+    expect shows(first, "Not saved") != shows(second, "Not saved")
+    (saver, other, page) = if shows(second, "Not saved") {
+      (first, second, "The Pond")
+    } else {
+      (second, first, "Updraft")
+    }
+
+    quit(saver)
+    expect quit_unsaved(other).contains("was changed outside this game") and opens_with("a", page)
+  })
+}

@@ -132,3 +132,73 @@ test "wherever its links are pointed afterward, a save changes just the book tha
   opened.save(on_page(3))
   expect files_in("theirs") == before and book.decode(io.read("mine/book")) == on_page(3)
 }
+
+type FewPages = Int where 0 <= it <= 2
+type StepOfSave = Int where 0 <= it <= 8
+
+type Happening =
+  | save(FewPages)
+  | failing_save(FewPages, StepOfSave)
+  | delete
+  | empty
+  | put_book(FewPages)
+  | put_text
+  | back_up
+  | restore
+
+fn bytes_of(path: Path) -> List<u8> {
+  io.read(path) catch io.Error { reason: :missing, .. } { [] }
+}
+
+test "whatever happens to its file, a game replaces what it last left there, and nothing else" (
+  happenings: List<Happening>,
+) {
+  var (opened, _) = open("a")
+  var last_left = io.read("a"), backup = io.read("a")
+  for happening in happenings.first_items(30) {
+    match happening {
+      :delete => io.remove("a")
+      :empty => io.save("a", "")
+      :put_book(page) => io.save("a", book.encode(on_page(page)))
+      :put_text => io.save("a", "shopping list")
+      :back_up => backup = bytes_of("a")
+      :restore => io.save("a", backup)
+      :save(page) | :failing_save(page, _) => {
+        (before, wanted) = (bytes_of("a"), book.encode(on_page(page)))
+        if happening is :failing_save(_, step) { Fs.failing_changes = [step] }
+        var is_saved = true
+        opened.save(on_page(page)) catch _ { is_saved = false }
+        Fs.failing_changes = []
+
+        after = bytes_of("a")
+        if not before.is_empty() and before != last_left {
+          expect after == before
+          if wanted != last_left { expect not is_saved }
+        } else if happening is :save(_) and wanted != last_left {
+          expect is_saved and after == wanted
+        }
+
+        if after != before { last_left = after }
+      }
+    }
+  }
+}
+
+test "what a failed save left is the game's own, even if the disk was then away for a while" {
+  var (opened, _) = open("a")
+  Fs.failing_calls = [each(0..40)]
+  Fs.failing_calls.grow_by(100, 0)
+  opened.save(on_page(1)) catch _ {}
+  opened.save(on_page(2)) catch _ {}
+  Fs.failing_calls = []
+  opened.save(on_page(3))
+  expect book.decode(io.read("a")) == on_page(3)
+}
+
+test "a folder or a pipe in the book's place is an outside change too" {
+  var (opened, game) = open("a")
+  io.remove("a")
+  if each(true, false) { io.make_folders("a") } else { file_details.make_pipe("a", 0o600) }
+  opened.save(game)
+  expect opened.save(on_page(1)) fails io.Error { reason: :changed, .. }
+}

@@ -16,6 +16,7 @@ None.
 10. Whatever book opens, each bit of paper that's gone from its forest has landed exactly once, and she's somewhere that she may be.
 11. One press makes at most one snip, and moves her at most one cell in the forest.
 12. A direction key without Shift, or a small letter for one, never cuts.
+13. A game never overwrites anything but its own book, as it last read or wrote it.
 
 ## Other rules
 - A piece that the draft would blow off the sheet stops at its edge. It's never clipped or wrapped.

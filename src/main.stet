@@ -57,7 +57,13 @@ fn play(app: App, take book: OpenBook?) -> u8 {
   // If a signal stopped the program, it exits by that signal once main has returned.
   if received is some(signal) { Signals.exit_with_signal(signal) }
   if failure is some(e) {
-    Log.line("offcut-country: your latest play was not saved: {e}")
+    why: LogLine = if e.reason == :changed {
+      "the book was changed outside this game ({e.path})"
+    } else {
+      "{e}"
+    }
+
+    Log.line("offcut-country: your latest play was not saved: {why}")
   }
 
   match ending {

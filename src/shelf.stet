@@ -2,6 +2,7 @@
 import file_details
 import io
 import settings
+import sha256
 import ./app { App }
 import ./book { Flaw }
 
@@ -33,11 +34,24 @@ fn explain(reason: Reason) -> LogLine {
 
 fn refusal(path: Path, take reason: Reason) -> Refusal { Refusal { name: path.display(), reason } }
 
+// How long a save waits for another game's, which can only happen if the lock was deleted.
+const time_to_take_turns = 5s
+
+// Stands for a file's contents, so that failed saves don't each keep a copy of the book.
+data Fingerprint { size: Size, digest: [u8; 32] }
+
+fn fingerprint(contents: [u8]) -> Fingerprint {
+  Fingerprint { size: contents.size, digest: sha256.sha256(contents) }
+}
+
 // No other game can open the book until this is dropped, or the program ends.
 pub type OpenBook {
   path: Path,  // where its name led when it was opened
   lock: io.Lock,
-  on_disk: List<u8>?,  // none if that isn't known
+
+  // What this game last read or wrote there. After a failed save, it may be any one of several.
+  own: List<Fingerprint> = [],
+  did_last_save_fail: Bool = false,
 }
 
 pub fn usual_path() -> Path {
@@ -62,9 +76,10 @@ pub fn open(path: Path) -> (OpenBook, App) {
   // This first look keeps a lock from being left beside a file that's none of ours.
   _ = contents_of(path)
   (real_path, lock) = find_and_lock(path)
-  var opened = OpenBook { path: real_path, lock, on_disk: contents_of(real_path) }
-  if opened.on_disk is some(saved) {
+  var opened = OpenBook { path: real_path, lock }
+  if contents_of(real_path) is some(saved) {
     game = book.decode(saved) catch flaw { fail refusal(path, :flawed(flaw)) }
+    opened.own = [fingerprint(saved)]
     return (opened, game)
   }
 
@@ -113,16 +128,43 @@ fn follow_links(path: Path) -> Path fails io.Error {
   real_file.any_links()
 }
 
-// Whatever happens, the file has either this game or the one that it had before.
+// Whatever happens, the file has either this game or what it had before. Fails with `:changed` if
+// that's neither empty nor this game's own.
 pub fn OpenBook.save(edit self, game: App) {
-  claim never uses files except [io.save]
-  claim if succeeds { io.save never failed }
+  claim never uses files except [files.read, io.update]
+  claim if succeeds { io.update never failed }
 
   saved = book.encode(game)
-  if @on_disk == saved { return }
+  latest = fingerprint(saved)
+  if @own == [latest] and not @did_last_save_fail { return }
 
-  // A save can fail after it has replaced the file.
-  @on_disk = none
-  io.save(@path, saved)
-  @on_disk = saved
+  @did_last_save_fail = true
+
+  // What's plainly another file isn't read, since it might be huge, or a pipe.
+  if io.stat(@path) is some(stat) and not @could_replace(stat) { fail io.error(@path, :changed) }
+  io.update(@path, wait: time_to_take_turns, contents => {
+    if contents is some(found) and not found.is_empty() and not @own.has(fingerprint(found)) {
+      fail io.error(@path, :changed)
+    }
+
+    @own.push_unique(latest)  // A save can fail after it has replaced the file.
+    saved
+  }) catch e {
+    @note_what_was_left()
+    fail e
+  }
+
+  @own = [latest]
+  @did_last_save_fail = false
+}
+
+fn OpenBook.could_replace(self, stat: io.Stat) -> Bool {
+  stat.kind == :file and (stat.size == 0 or @own.any(own => own.size == stat.size))
+}
+
+// If the file doesn't show what a failed save left, any of the possibilities may yet turn up.
+fn OpenBook.note_what_was_left(edit self) {
+  contents = contents_of(@path) catch _ { return }
+  left = fingerprint(contents else return)
+  if @own.has(left) { @own = [left] }
 }

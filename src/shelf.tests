@@ -155,6 +155,9 @@ test "whatever happens to its file, a game replaces what it last left there, and
 ) {
   var (opened, _) = open("a")
   var last_left = io.read("a"), backup = io.read("a")
+
+  // If no book is there after a save fails, what it left may have been moved away, and come back.
+  var may_come_back = List<List<u8>>()
   for happening in happenings.first_items(30) {
     match happening {
       :delete => io.remove("a")
@@ -165,6 +168,7 @@ test "whatever happens to its file, a game replaces what it last left there, and
       :restore => io.save("a", backup)
       :save(page) | :failing_save(page, _) => {
         (before, wanted) = (bytes_of("a"), book.encode(on_page(page)))
+        if before != last_left and may_come_back.has(before) { return }  // No game could tell.
         if happening is :failing_save(_, step) { Fs.failing_changes = [step] }
         var is_saved = true
         opened.save(on_page(page)) catch _ { is_saved = false }
@@ -179,6 +183,8 @@ test "whatever happens to its file, a game replaces what it last left there, and
         }
 
         if after != before { last_left = after }
+        if after.is_empty() { may_come_back.push(wanted) }
+        if is_saved { may_come_back.clear() }
       }
     }
   }

@@ -45,3 +45,8 @@ pub fn kill(game: HostProcess) {
   game.signal(:kill)
   expect game.wait_for_exit(1s) is not none
 }
+
+pub fn suspend(game: HostProcess) {
+  game.type_text("\x1a")
+  expect becomes_true(1s, () => game.terminal_output().contains(leave_screen))
+}

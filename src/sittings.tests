@@ -3,7 +3,7 @@ import server/scenarios {
   HostProcess, becomes_true, read_file_bytes, start_command, wait, write_file,
 }
 import ./grid { Spot }
-import ./machine { at_home, frame_of, kill, leave_screen, look, press, quit, shows, start }
+import ./machine { at_home, frame_of, kill, leave_screen, look, press, quit, shows, start, suspend }
 import ./main
 import ./solutions
 
@@ -282,5 +282,26 @@ test "with no book, Ctrl-Z has nothing to wait for" with scenarios {
     game = start("--no-save")
     press(game, " \x1a")
     expect game.terminal_output().contains(leave_screen)
+  })
+}
+
+test "Ctrl-Z tries a failed save again" with scenarios {
+  at_home(() => {
+    game = on_a_failing_disk(:full)
+    wait(1s)
+    scenarios.set_disk_fault(:ok)
+    suspend(game)
+    kill(game)
+    expect shows(start(), "Snips 2")
+  })
+}
+
+test "if that fails too, it still suspends, and the warning is there afterward" with scenarios {
+  at_home(() => {
+    game = on_a_failing_disk(:full)
+    suspend(game)
+    expect not shows(game, "Not saved")
+    game.signal(:cont)
+    expect becomes_true(1s, () => shows(game, "Not saved"))
   })
 }

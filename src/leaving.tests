@@ -1,0 +1,53 @@
+// However the game is left, its book then has all the play.
+import server/scenarios { HostProcess, wait }
+import ./machine { at_home, kill, press, shows, start, suspend }
+
+// A real terminal that's closed both ends the input and sends SIGHUP.
+table Way         | exit_code: Int {
+  q               | 0
+  ctrl_c          | 130
+  sigterm         | 143
+  end_of_input    | 130
+  sighup          | 129
+  ctrl_z_and_kill | 137
+}
+
+fn leave(game: HostProcess, way: Way) -> Int? {
+  match way {
+    :q => game.type_text("q")
+    :ctrl_c => game.type_text("\x03")
+    :sigterm => game.signal(:term)
+    :end_of_input => game.close_input()
+    :sighup => game.signal(:hup)
+    :ctrl_z_and_kill => {
+      suspend(game)
+      kill(game)
+    }
+  }
+
+  game.wait_for_exit(1s)
+}
+
+// What has become of the latest play.
+type Fate = not_yet_saved | saved | disk_was_full | disk_was_failing
+
+test "with a working disk, each way of leaving keeps all the play, whatever came before"
+    with scenarios {
+  (way, fate, is_small) = (each(Way.all), each(Fate.all), each(false, true))
+  at_home(() => {
+    first = start("--book a")
+    press(first, "DDDD")
+    if fate == :disk_was_full { scenarios.set_disk_fault(:full) }
+    if fate == :disk_was_failing { scenarios.set_disk_fault(:error) }
+    press(first, "D")
+    if fate != :not_yet_saved { wait(1s) }
+    scenarios.set_disk_fault(:ok)
+    if is_small { first.resize(40, 10) }
+    expect leave(first, way) == way.exit_code
+
+    game = start("--book a")
+    expect shows(game, "Snips 2")
+    press(game, "u")
+    expect shows(game, "Snips 1")
+  })
+}

@@ -54,7 +54,7 @@ None.
 - A missing or empty file is a new book, which is written before the game takes the screen.
 - A book that's damaged, isn't a book, can't be read, created or locked, or is open in another game is refused with one line and exit code 1. So is the usual book if it has no home.
 - A book that can be read and locked but not written opens, and its saves fail.
-- After a failed save, every screen says "Not saved" until one succeeds. It's tried again after further play, and at the end.
+- After a failed save, every screen says "Not saved" until one succeeds. It's tried again after further play, at Ctrl-Z, and at the end.
 - If the last try fails, the game says so, and exits with 1 in place of 0. Ctrl-C and signals keep their own exit codes.
 - A book that hasn't changed since it was saved isn't written again, so quitting it can't fail.
 - A book with 10,000 things to undo opens within two seconds.

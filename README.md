@@ -41,7 +41,7 @@ The usual book is `$XDG_STATE_HOME/offcut-country/book` or, if that variable is 
 
 If PATH is a link, or its folder is, the book is the file that it led to when the game opened. Beside a book is an empty file whose name ends in `.offcut-lock`, and while it's being saved, a hidden copy. Neither needs clearing away after a crash.
 
-A book that's damaged, isn't a book, can't be read or created, or is open in another game is refused with exit code 1, and left as it was. If a save fails during play, the last good book stays, and the screen says "Not saved" until one succeeds. The game tries again after your next move and at the end. If that last try fails it says so, and `q` exits with 1.
+A book that's damaged, isn't a book, can't be read or created, or is open in another game is refused with exit code 1, and left as it was. If a save fails during play, the last good book stays, and the screen says "Not saved" until one succeeds. The game tries again after your next move, at Ctrl-Z, which suspends it either way, and at the end. If that last try fails it says so, and `q` exits with 1.
 
 A save goes ahead only if the file is missing, empty, or holds just what this game last read or wrote there, which includes what its own failed save left. Any other file, such as a restored backup or a second game's play, is left alone: the save fails, and the closing message says that the book was changed outside this game. Move that file away, and the next try succeeds. A change in the very instant of a save may be missed, and overwritten.
 

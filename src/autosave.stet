@@ -60,8 +60,11 @@ pub fn Outbox.has_failed(self) -> Bool { @did_last_save_fail }
 
 pub fn Outbox.is_behind(self) -> Bool { not @is_over and (@has_offer() or @is_saving) }
 
-// Waits until all that was offered has been tried, unless the disk is stuck.
-pub fn catch_up() { _ = changed.wait_until(5s, () => not Autosave.is_behind()) }
+// Waits until saving this game has been tried, unless the disk is stuck.
+pub fn catch_up(game: App) {
+  Autosave.offer(game)
+  _ = changed.wait_until(5s, () => not Autosave.is_behind())
+}
 
 // Saves the latest game that's offered, until the outbox is closed or this task is canceled.
 pub fn run(edit book: OpenBook) {

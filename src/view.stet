@@ -19,7 +19,7 @@ const warning = "Not saved"
 pub fn show(edit game: App, palette: ColorSupport) {
   // A suspended game can't save, and may be killed long afterward. The key goes on to suspend it.
   ui.intercept_keys(event => {
-    if event is :key(:char('z'), :ctrl) { autosave.catch_up() }
+    if event is :key(:char('z'), :ctrl) { autosave.catch_up(game) }
     false
   })
 

@@ -170,3 +170,26 @@ test "of two games that save one book at the same time, one does and the other s
     expect quit_unsaved(other).contains("was changed outside this game") and opens_with("a", page)
   })
 }
+
+test "quitting writes a deleted book again" with scenarios {
+  with_two_books(() => {
+    game = start("--book a")
+    play(game, "DDDD")
+    io.remove("a")
+    quit(game)
+    expect opens_with("a", "Snips 2")
+  })
+}
+
+test "if the book's whole folder is gone, quitting says that the play wasn't saved" with scenarios {
+  is_now_a_file = each(false, true)
+  with_two_books(() => {
+    io.make_folders("x")
+    io.rename("a", "x/a")
+    game = start("--book x/a")
+    play(game, "DDDD")
+    io.remove_tree("x")
+    if is_now_a_file { write_file("x", "shopping list") }
+    expect not quit_unsaved(game).contains("changed")
+  })
+}

@@ -1,5 +1,5 @@
 // However the game is left, its book then has all the play.
-import server/scenarios { HostProcess, wait }
+import server/scenarios { HostProcess, remove_file, wait, write_file }
 import ./machine { at_home, kill, press, shows, start, suspend }
 
 // A real terminal that's closed both ends the input and sends SIGHUP.
@@ -31,9 +31,12 @@ fn leave(game: HostProcess, way: Way) -> Int? {
 // What has become of the latest play.
 type Fate = not_yet_saved | saved | disk_was_full | disk_was_failing
 
+type Mishap = deleted | emptied
+
 test "with a working disk, each way of leaving keeps all the play, whatever came before"
     with scenarios {
   (way, fate, is_small) = (each(Way.all), each(Fate.all), each(false, true))
+  mishap: Mishap? = if each(false, true) { each(Mishap.all) } else { none }
   at_home(() => {
     first = start("--book a")
     press(first, "DDDD")
@@ -42,6 +45,8 @@ test "with a working disk, each way of leaving keeps all the play, whatever came
     press(first, "D")
     if fate != :not_yet_saved { wait(1s) }
     scenarios.set_disk_fault(:ok)
+    if mishap == :deleted { remove_file("a") }
+    if mishap == :emptied { write_file("a", "") }
     if is_small { first.resize(40, 10) }
     expect leave(first, way) == way.exit_code
 

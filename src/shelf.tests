@@ -178,7 +178,7 @@ test "whatever happens to its file, a game replaces what it last left there, and
         if not before.is_empty() and before != last_left {
           expect after == before
           if wanted != last_left { expect not is_saved }
-        } else if happening is :save(_) and wanted != last_left {
+        } else if happening is :save(_) or is_saved {
           expect is_saved and after == wanted
         }
 

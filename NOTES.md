@@ -17,6 +17,7 @@ None.
 11. One press makes at most one snip, and moves her at most one cell in the forest.
 12. A direction key without Shift, or a small letter for one, never cuts.
 13. A game never overwrites anything but its own book, as it last read or wrote it.
+14. With a working disk and no other file in its place, my book has all my play once I've left or suspended the game.
 
 ## Other rules
 - A piece that the draft would blow off the sheet stops at its edge. It's never clipped or wrapped.
@@ -56,5 +57,7 @@ None.
 - A book that can be read and locked but not written opens, and its saves fail.
 - After a failed save, every screen says "Not saved" until one succeeds. It's tried again after further play, at Ctrl-Z, and at the end.
 - If the last try fails, the game says so, and exits with 1 in place of 0. Ctrl-C and signals keep their own exit codes.
-- A book that hasn't changed since it was saved isn't written again, so quitting it can't fail.
+- A book that hasn't changed since it was saved is only written again if it's found missing or empty, at any key that the game takes. One that can't even be looked for is taken to be there still.
+- While "Not saved" shows, there's play to save, even if it has all been undone.
+- A save waits up to five seconds for another game's save of the same book, and then fails.
 - A book with 10,000 things to undo opens within two seconds.

@@ -45,6 +45,8 @@ A book that's damaged, isn't a book, can't be read or created, or is open in ano
 
 A save goes ahead only if the file is missing, empty, or holds just what this game last read or wrote there, which includes what its own failed save left. Any other file, such as a restored backup or a second game's play, is left alone: the save fails, and the closing message says that the book was changed outside this game. Move that file away, and the next try succeeds. A change in the very instant of a save may be missed, and overwritten.
 
+If the book has been deleted or emptied, leaving or Ctrl-Z writes it again, even with no new play, and it's a failed save if that can't be done. But if everything was saved and another file has since taken its place, the game leaves that and quits quietly.
+
 A book holds the moves that you haven't undone, and opening it plays them again. So a later release that changes a page or a rule has to provide for old books.
 
 ## What's proved

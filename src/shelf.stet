@@ -129,14 +129,14 @@ fn follow_links(path: Path) -> Path fails io.Error {
 }
 
 // Whatever happens, the file has either this game or what it had before. Fails with `:changed` if
-// that's neither empty nor this game's own.
+// there's play to save, and the file is neither empty nor this game's own.
 pub fn OpenBook.save(edit self, game: App) {
   claim never uses files except [files.read, io.update]
   claim if succeeds { io.update never failed }
 
   saved = book.encode(game)
   latest = fingerprint(saved)
-  if @own == [latest] and not @did_last_save_fail { return }
+  if @own == [latest] and not @did_last_save_fail and not @is_gone() { return }
 
   @did_last_save_fail = true
 
@@ -156,6 +156,13 @@ pub fn OpenBook.save(edit self, game: App) {
 
   @own = [latest]
   @did_last_save_fail = false
+}
+
+// Whether the file is known to be missing or empty.
+fn OpenBook.is_gone(self) -> Bool {
+  found = io.stat(@path) catch _ { return false }
+  stat = found else return true
+  stat.kind == :file and stat.size == 0
 }
 
 fn OpenBook.could_replace(self, stat: io.Stat) -> Bool {

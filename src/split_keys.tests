@@ -63,3 +63,74 @@ test "Esc closes the help promptly, and the next key is played" with scenarios {
     expect is_at(game, 5, snips: 2)
   })
 }
+
+// A key of each form that xterm, rxvt, Konsole and the Linux console send.
+const long_keys: List<Text> = [
+  "\x1b[A", "\x1bOD", "\x1b[d", "\x1b[1;2C", "\x1bOQ", "\x1bO2R", "\x1bO1;2S",
+  "\x1b[[D", "\x1b[2~", "\x1b[2$",
+]
+
+// A pause at any one place, or at every place.
+fn ways_to_split(key: Str) -> List<Text> {
+  var ways = List.filled_by(key.size - 1, at => "{key[..at + 1]}|{key[at + 1..]}")
+  ways.push(key.char_list().map(char => "{char}").join("|"))
+  ways
+}
+
+test "any key in pieces does what it does whole, or nothing, and the next key isn't lost"
+    with scenarios {
+  (key, pause) = (each(long_keys), each(50ms, 990ms))
+  at_home(() => {
+    whole = start_in_the_forest()
+    untouched = frame_of(whole).runs()
+    send(whole, key, 0s)
+    for pieces in ways_to_split(key) {
+      game = start_in_the_forest()
+      send(game, pieces, pause)
+      expect [untouched, frame_of(whole).runs()].has(frame_of(game).runs())
+      press(game, "n")
+      expect shows(game, "Updraft")
+    }
+  })
+}
+
+test "a key in pieces does nothing once it has closed the help, or while the terminal is too small"
+    with scenarios {
+  at_home(() => {
+    game = start_in_the_forest()
+    send(game, "?\x1b|[D", 80ms)
+    game.resize(40, 10)
+    send(game, "|\x1bO|Q\x1b[|", 80ms)
+    game.resize(80, 24)
+    send(game, "|D", 80ms)
+    expect is_at(game, 4, snips: 1)
+  })
+}
+
+test "a key that's never finished takes nothing that couldn't be its tail" with scenarios {
+  (keys, pause) = each(
+    ("\x1b| ", 80ms),
+    ("\x1b[|\r", 80ms),
+    ("\x1b|O|\r", 80ms),
+    ("\x1b[|\x1b[1;2C", 80ms),
+    ("\x1b[|éD", 80ms),
+    ("\x1b[|D", 1010ms),
+    ("\x1b|O|D", 1010ms),
+    ("\x1b[1;|D", 1010ms),
+  )
+  at_home(() => {
+    game = start_in_the_forest()
+    send(game, keys, pause)
+    expect shows(game, "Snips 2")
+  })
+}
+
+test "Ctrl-C works in the middle of a key, and P after Esc" with scenarios {
+  at_home(() => {
+    game = start_in_the_forest()
+    send(game, "n\x1b|P", 80ms)
+    expect shows(game, "The Pond")
+    send(game, "\x1b|[|\x03", 80ms)
+    expect game.wait_for_exit(20ms) == 130
+  })
+}

@@ -15,7 +15,7 @@ None.
 9. No kill, failed save or second game ever spoils a book that was saved, and a refused file is never changed.
 10. Whatever book opens, each bit of paper that's gone from its forest has landed exactly once, and she's somewhere that she may be.
 11. One press makes at most one snip, and moves her at most one cell in the forest.
-12. A direction key without Shift, or a small letter for one, never cuts.
+12. A direction key without Shift, or a small letter for one, never cuts, even if it arrives in pieces less than a second apart.
 13. A game never overwrites anything but its own book, as it last read or wrote it.
 14. With a working disk and no other file in its place, my book has all my play once I've left or suspended the game.
 
@@ -44,6 +44,7 @@ None.
 - At the far edge, the hint warns of a bad drop only while no row leads home.
 - Every page is open from the start, and keeps its cuts and its best score in the book. A won page shows ●, or ★ for par or better.
 - The key that closes the help does nothing else, even if it's `q`.
+- A key that arrives in pieces does what it does whole. But if its Esc comes 50 ms or more before the rest, it counts as just Esc.
 - While the terminal is too small, the game takes no keys but those that quit.
 - A key that's held with Ctrl or Alt does nothing in the game or the help, but Ctrl-H is Backspace, Ctrl-C quits, Ctrl-Z suspends and Ctrl-L redraws.
 - In the forest she looks different each way that she faces, even without color. Below, where facing does nothing, it isn't shown.

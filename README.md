@@ -27,6 +27,8 @@ Hold Shift to cut her way through. Each cut is an ordinary snip, and one undo ta
 
 **Caps Lock makes `wasd` and `hjkl` cut,** since it turns them into capitals.
 
+Over a slow connection, an arrow or a function key may arrive in pieces. If they're less than a second apart, it does what the whole key does, or at most closes the help. Longer pauses can't be told from typing, so the end of such a key may then count as a letter, and even cut.
+
 If you're stuck, src/solutions.tests has the keys that win each page.
 
 ## Your book

@@ -10,6 +10,7 @@ import extra/term_ui as ui
 import ./app { App }
 import ./autosave { Autosave }
 import ./shelf { OpenBook }
+import ./split_keys { WholeKeys }
 import ./view
 
 // Cut a way out of a paper forest, and walk home across the pieces. The game saves itself, and
@@ -27,11 +28,16 @@ const time_to_stop = 5s
 // Runs the view until it ends, and returns the game as it then stands.
 fn run_view(take app: App) -> (ui.Ending, App) {
   palette = ScreenIo.palette()
-  ending = ui.run(
-    edit app,
-    ui.Options { uses_mouse: false, redraw_on: autosave.warning_changed },
-    (edit draft, edit provider) => with ui.View = edit provider { view.show(edit draft, palette) },
-  )
+  ending = with ScreenIo = WholeKeys {} {
+    ui.run(
+      edit app,
+      ui.Options { uses_mouse: false, redraw_on: autosave.warning_changed },
+      (edit draft, edit provider) => with ui.View = edit provider {
+        view.show(edit draft, palette)
+      },
+    )
+  }
+
   Autosave.close()
   (ending, app)
 }

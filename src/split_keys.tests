@@ -83,13 +83,14 @@ test "any key in pieces does what it does whole, or nothing, and the next key is
   at_home(() => {
     whole = start_in_the_forest()
     untouched = frame_of(whole).runs()
-    send(whole, key, 0s)
+    press(whole, "{key}np")  // Turning the page ends any animation.
     for pieces in ways_to_split(key) {
       game = start_in_the_forest()
       send(game, pieces, pause)
-      expect [untouched, frame_of(whole).runs()].has(frame_of(game).runs())
       press(game, "n")
       expect shows(game, "Updraft")
+      press(game, "p")
+      expect [untouched, frame_of(whole).runs()].has(frame_of(game).runs())
     }
   })
 }
@@ -99,11 +100,12 @@ test "a key in pieces does nothing once it has closed the help, or while the ter
   at_home(() => {
     game = start_in_the_forest()
     send(game, "?\x1b|[D", 80ms)
+    expect is_at(game, 4, snips: 1)
     game.resize(40, 10)
     send(game, "|\x1bO|Q\x1b[|", 80ms)
     game.resize(80, 24)
-    send(game, "|D", 80ms)
-    expect is_at(game, 4, snips: 1)
+    send(game, "|D", 80ms)  // This arrow ends once there's room again, so it counts.
+    expect is_at(game, 3, snips: 1)
   })
 }
 
@@ -133,4 +135,36 @@ test "Ctrl-C works in the middle of a key, and P after Esc" with scenarios {
     send(game, "\x1b|[|\x03", 80ms)
     expect game.wait_for_exit(20ms) == 130
   })
+}
+
+test "a paste whose marks arrive in pieces isn't played, and does end" with scenarios {
+  (at, pause) = (each(0..6), each(80ms, 900ms))
+  at_home(() => {
+    game = start_in_the_forest()
+    send(game, "{ways_to_split("\x1b[200~")[at]}r{ways_to_split("\x1b[201~")[at]}D", pause)
+    expect is_at(game, 5, snips: 2)
+  })
+}
+
+test "with paper in the air, a key's pieces are still joined, and Esc still closes the help"
+    with scenarios {
+  at_home(() => {
+    game = start("--no-save")
+    send(game, "DDDD\x1b|[D", 10ms)
+    send(game, "\x1b[|D?\x1b|", 80ms)
+    expect shows(game, "Snips 1")
+    wait(1s)
+    expect is_at(game, 2, snips: 1)
+  })
+}
+
+test "keys that come with no pause are passed on unchanged, wherever the reads divide them" (
+  choices: List<u8>,
+  read_size: u8,
+) {
+  keys = long_keys + ["d", "O", "[", "é", "\x03", "\x1br", "\x1b\x1b[D"]
+  input = choices.map(choice => keys[choice % keys.size]).join("")
+  var joiner = Joiner {}
+  for piece in input.bytes.chunks(Int(read_size) + 1) { joiner.receive(piece, Clock.monotonic()) }
+  expect joiner.take_ready(input.size + 1) == input.bytes
 }

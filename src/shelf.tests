@@ -208,3 +208,14 @@ test "a folder or a pipe in the book's place is an outside change too" {
   opened.save(game)
   expect opened.save(on_page(1)) fails io.Error { reason: :changed, .. }
 }
+
+test "wherever a save failed, the next try survives a power cut" {
+  var (opened, _) = open("a")
+  Fs.failing_changes = [each(0..10)]
+  opened.save(on_page(1)) catch _ {}
+  Fs.failing_changes = []
+  opened.save(on_page(1))
+  _ = take opened
+  Disk.restart(each(0..10))
+  expect open("a").1 == on_page(1)
+}

@@ -22,8 +22,9 @@ data Options {
 
 Options is cli.Cli { book as "--book PATH" }
 
-// How long the program has to finish after a signal such as SIGTERM.
-const time_to_stop = 5s
+// How long the program has to finish after a signal such as SIGTERM. The last save gives up after
+// five seconds, which leaves a moment to say so.
+const time_to_stop = 5.2s
 
 // Runs the view until it ends, and returns the game as it then stands.
 fn run_view(take app: App) -> (ui.Ending, App) {

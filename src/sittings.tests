@@ -305,3 +305,15 @@ test "if that fails too, it still suspends, and the warning is there afterward" 
     expect becomes_true(1s, () => shows(game, "Not saved"))
   })
 }
+
+test "SIGTERM waits five seconds for a stalled disk, and then says that the play wasn't saved"
+    with scenarios {
+  at_home(() => {
+    game = start()
+    scenarios.set_disk_fault(:slow(8s))
+    press(game, " ")
+    game.signal(:term)
+    expect game.wait_for_exit(4.9s) is none
+    expect becomes_true(500ms, () => game.terminal_output().contains("not saved"))
+  })
+}

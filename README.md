@@ -41,7 +41,7 @@ The usual book is `$XDG_STATE_HOME/offcut-country/book` or, if that variable is 
 | `--book PATH` | uses another file, in a folder that exists, for a second player or a fresh start. A missing or empty file is a new book |
 | `--no-save` | reads and writes no book |
 
-If PATH is a link, or its folder is, the book is the file that it led to when the game opened. Beside a book is an empty file whose name ends in `.offcut-lock`, and while it's being saved, a hidden copy. Neither needs clearing away after a crash.
+If PATH is a link, or its folder is, the book is the file that it led to when the game opened. Beside a book is an empty file whose name ends in `.offcut-lock`, and while it's being saved, a hidden copy. Neither needs clearing away after a crash, unless the game was run as another user.
 
 A book that's damaged, isn't a book, can't be read or created, or is open in another game is refused with exit code 1, and left as it was. If a save fails during play, the last good book stays, and the screen says "Not saved" until one succeeds. The game tries again after your next move, at Ctrl-Z, which suspends it either way, and at the end. If that last try fails it says so, and `q` exits with 1.
 
@@ -82,13 +82,15 @@ For any book that opens, and all play after it:
 - Each bit of paper that's gone from a page's forest has landed exactly once, with its color, though it may since have been covered. There's no other ground. That the pieces have the shapes and places that you left them in is only tested.
 - She isn't inside paper, and stands only on grass or ice. If she's soaked she's in water, and if she has drifted away there's no ground there.
 
-Opening a book writes to it only if the game has taken its lock, and has found it missing or empty. Every save uses the library's all-or-nothing write. Telling an empty file from any other, and that the lock keeps other games out, are only tested.
+Opening a book writes to it only if the game has taken its lock, and has found it missing or empty. Every save uses the library's all-or-nothing write. Telling an empty file or the game's own book from any other, and that the lock keeps other games out, are only tested.
 
-An arrow without Shift, or a small letter of `wasd` or `hjkl`, stands for a walk, and never for a cut. Which way each one sends her is only tested.
+An arrow without Shift, or a small letter of `wasd` or `hjkl`, stands for a walk, and never for a cut. Which way each one sends her, and joining an arrow that arrives in pieces, are only tested.
 
 ## What's only tested
 - That a saved book opens, as just the game that was left. Tests compare the whole state, after each key of each solution and in random games, and open a book that the first release wrote.
 - That each way of leaving saves, what's refused, and the "Not saved" warning. Tests run the real program on a simulated machine, with kills, second games and a full, failing or slow disk, and cut the power at each step of a save. The built program is closed, killed and reopened, and opens 10,000 things to undo within two seconds.
+- That a save overwrites nothing but the game's own book, and that a deleted one comes back. Tests repoint links, run two games on one book, and mix saves and failed saves with outside changes at random.
+- That the end of a key which arrives in pieces is never taken as typing. Tests split each form of key at every place.
 - That the screen is true. Tests type at the real view and read it cell by cell, with their own table of marks and colors. They check the preview in solved and in random games, some with Shift held. In solved ones they also check both sheets, the girl, the house, the green arrows, the forecast and both ends of a piece's flight.
 - What each key does, with Shift and without: that it's read from the terminal, and chooses the shape that's then cut, turns the page, or gives the command that's proved above.
 - That every page can be won in its par. Par isn't always the fewest snips: The Brook and Lantern Night can be won in one fewer, and others might be.

@@ -1,4 +1,5 @@
 // Helpers for tests that run the real main on a simulated machine.
+import io
 import extra/tui
 import server/scenarios { HostProcess, becomes_true, start_command, wait }
 import ./main
@@ -6,12 +7,12 @@ import ./player { Screen }
 
 pub const leave_screen = "\x1b[?1049l"
 
-pub fn at_home(scene: fn()) {
+pub fn at_home(scene: fn() fails io.Error) {
   scenarios.run(
     main.main,
     autostart: false,
     settings: ["HOME=/home/ann", "COLORTERM=truecolor"],
-    scene,
+    () => scene() catch e { panic("the test couldn't use a file: {e}") },
   )
 }
 

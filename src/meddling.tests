@@ -2,7 +2,7 @@
 import file_details
 import io
 import server/scenarios { HostProcess, read_file_bytes, wait, write_file }
-import ./machine { at_home, leave_screen, quit, shows, start }
+import ./machine { at_home, kill, leave_screen, quit, shows, start }
 
 fn play(game: HostProcess, keys: Str) {
   game.type_text(keys)
@@ -21,7 +21,7 @@ fn with_two_books(scene: fn() fails io.Error) {
       quit(game)
     }
 
-    scene() catch e { panic("the test couldn't change a file: {e}") }
+    scene()
   })
 }
 
@@ -191,5 +191,39 @@ test "if the book's whole folder is gone, quitting says that the play wasn't sav
     io.remove_tree("x")
     if is_now_a_file { write_file("x", "shopping list") }
     expect not quit_unsaved(game).contains("changed")
+  })
+}
+
+test "opening the help writes a deleted book again, so a kill then loses nothing" with scenarios {
+  with_two_books(() => {
+    game = start("--book a")
+    io.remove("a")
+    play(game, "?")
+    kill(game)
+    expect opens_with("a", "Snips 1")
+  })
+}
+
+test "play that another file kept from being saved stays unsaved, even once it's taken back"
+    with scenarios {
+  with_two_books(() => {
+    game = start("--book a")
+    write_file("a", "shopping list")
+    play(game, "f")
+    play(game, "f")
+    expect shows(game, "Not saved")
+    expect quit_unsaved(game).contains("the book was changed outside this game")
+    expect io.read_text("a") == "shopping list"
+  })
+}
+
+test "saving goes on in a working folder that has been renamed" with scenarios {
+  with_two_books(() => {
+    game = start("--book a")
+    io.rename("/here", "/moved")
+    play(game, "DDDD")
+    expect not shows(game, "Not saved")
+    quit(game)
+    expect opens_with("/moved/a", "Snips 2")
   })
 }

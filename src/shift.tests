@@ -78,3 +78,25 @@ test "cutting through a lantern's thread brings the lantern down" {
 }
 
 test "a capital that closes the help doesn't cut" { expect screen_after("?D") == screen_after("") }
+
+test "a restart leaves the flipped hook in her hand, and that's what she then cuts" {
+  expect_girl("2fDr", "♀✂", column: 0, row: 6, snips: 0)
+  expect screen_after("2fDr") == screen_after("2f")
+  expect_girl("2fDrD", "♀✂", column: 1, row: 6, snips: 1)
+  expect gaps_on(screen_after("2fDrD"))
+    == [Spot { column: 2, row: 4 }] + List.filled_by(3, column => Spot { column, row: 5 })
+}
+
+test "a key that's held with Ctrl or Alt leaves the help open, and r only closes it" {
+  var player = Player.new(0)
+  player.press("D?")
+  for key in ["\x12", "\x1br", "\x1b[1;5C"] {  // Ctrl-R, Alt-R and Ctrl with the right arrow
+    player.press(key)
+    expect player.look().places_of("Press any key to go back.") == [(4, 23)]
+  }
+
+  player.press("r")
+  player.settle()
+  expect player.look() == screen_after("D")
+  expect_girl("D", "♀✂", column: 1, row: 6, snips: 1)
+}

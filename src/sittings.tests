@@ -1,7 +1,9 @@
 // These tests start, stop and restart the real main on a simulated machine.
+import io
 import server/scenarios {
   HostProcess, becomes_true, read_file_bytes, start_command, wait, write_file,
 }
+import extra/tui
 import ./grid { Spot }
 import ./machine { at_home, frame_of, kill, leave_screen, look, press, quit, shows, start, suspend }
 import ./main
@@ -315,5 +317,30 @@ test "SIGTERM waits five seconds for a stalled disk, and then says that the play
     game.signal(:term)
     expect game.wait_for_exit(4.9s) is none
     expect becomes_true(500ms, () => game.terminal_output().contains("not saved"))
+  })
+}
+
+test "--help and a wrong argument make no book, and no folder for one" with scenarios {
+  at_home(() => {
+    io.make_folders("/home/ann")
+    help = scenarios.run_command("--help")
+    expect help.exit_code == 0
+    expect help.stdout.contains("--book PATH") and help.stdout.contains("--no-save")
+    expect scenarios.run_command("junk").exit_code == 2
+    expect io.list_names("/home/ann").is_empty()
+  })
+}
+
+test "Ctrl-L draws the whole screen again, just as it was" with scenarios {
+  at_home(() => {
+    game = start()
+    press(game, "DDDD")
+    wait(1s)
+    (before, drawn) = (frame_of(game).runs(), game.terminal_output().size)
+    press(game, "\x0c")
+    var blank = tui.Pane.new(80, 24, 0)
+    _ = blank.push(game.terminal_output().bytes[drawn..])
+    expect blank.frame(0).runs() == before and frame_of(game).runs() == before
+    expect look(game).places_of("♀✂") == [(10, 7)] and shows(game, "Snips 1")
   })
 }

@@ -2,9 +2,9 @@
 import file_details
 import io
 import settings
-import sha256
 import ./app { App }
 import ./book { Flaw }
+import ./ownership { Fingerprint, Ownership, Sighting, fingerprint }
 
 pub type Reason =
   | no_home
@@ -37,21 +37,11 @@ fn refusal(path: Path, take reason: Reason) -> Refusal { Refusal { name: path.di
 // How long a save waits for another game's, which can only happen if the lock was deleted.
 const time_to_take_turns = 5s
 
-// Stands for a file's contents, so that failed saves don't each keep a copy of the book.
-data Fingerprint { size: Size, digest: [u8; 32] }
-
-fn fingerprint(contents: [u8]) -> Fingerprint {
-  Fingerprint { size: contents.size, digest: sha256.sha256(contents) }
-}
-
 // No other game can open the book until this is dropped, or the program ends.
 pub type OpenBook {
   path: Path,  // where its name led when it was opened
   lock: io.Lock,
-
-  // What this game last read or wrote there. After a failed save, it may be any one of several.
-  own: List<Fingerprint> = [],
-  did_last_save_fail: Bool = false,
+  known: Ownership = Ownership.new(),
 }
 
 pub fn usual_path() -> Path {
@@ -79,7 +69,7 @@ pub fn open(path: Path) -> (OpenBook, App) {
   var opened = OpenBook { path: real_path, lock }
   if contents_of(real_path) is some(saved) {
     game = book.decode(saved) catch flaw { fail refusal(path, :flawed(flaw)) }
-    opened.own = [fingerprint(saved)]
+    opened.known.note_saved(fingerprint(saved))
     return (opened, game)
   }
 
@@ -136,42 +126,44 @@ pub fn OpenBook.save(edit self, game: App) {
 
   saved = book.encode(game)
   latest = fingerprint(saved)
-  if @own == [latest] and not @did_last_save_fail and not @is_gone() { return }
-
-  @did_last_save_fail = true
-
-  // What's plainly another file isn't read, since it might be huge, or a pipe.
-  if io.stat(@path) is some(stat) and not @could_replace(stat) { fail io.error(@path, :changed) }
-  io.update(@path, wait: time_to_take_turns, contents => {
-    if contents is some(found) and not found.is_empty() and not @own.has(fingerprint(found)) {
-      fail io.error(@path, :changed)
-    }
-
-    @own.push_unique(latest)  // A save can fail after it has replaced the file.
-    saved
-  }) catch e {
-    @note_what_was_left()
+  if @known.has_safely_saved(latest) and not @is_known_to_be_vacant() { return }
+  @replace_own_book(saved, latest) catch e {
+    @known.note_failure()
     fail e
   }
 
-  @own = [latest]
-  @did_last_save_fail = false
+  @known.note_saved(latest)
 }
 
-// Whether the file is known to be missing or empty.
-fn OpenBook.is_gone(self) -> Bool {
-  found = io.stat(@path) catch _ { return false }
-  stat = found else return true
-  stat.kind == :file and stat.size == 0
+// A book that can't even be looked for is taken to be there still.
+fn OpenBook.is_known_to_be_vacant(self) -> Bool {
+  seen = glance_at(@path) catch _ { return false }
+  @known.judge(seen) == :vacant
 }
 
-fn OpenBook.could_replace(self, stat: io.Stat) -> Bool {
-  stat.kind == :file and (stat.size == 0 or @own.any(own => own.size == stat.size))
+fn OpenBook.replace_own_book(edit self, saved: List<u8>, version: Fingerprint) {
+  // What's plainly another file isn't read, since it might be huge, or a pipe.
+  if @known.judge(glance_at(@path)) == :foreign { fail io.error(@path, :changed) }
+  io.update(@path, wait: time_to_take_turns, contents => {
+    seen: Sighting = if contents is some(found) { :contents(fingerprint(found)) } else { :missing }
+    if @known.judge(seen) is not (:vacant | :own) { fail io.error(@path, :changed) }
+    @known.note_writing(version)
+    saved
+  }) catch e {
+    @known.note_what_was_left(@look_closely()) catch _ {}  // `e` is the failure to report.
+    fail e
+  }
 }
 
-// If the file doesn't show what a failed save left, any of the possibilities may yet turn up.
-fn OpenBook.note_what_was_left(edit self) {
-  contents = contents_of(@path) catch _ { return }
-  left = fingerprint(contents else return)
-  if @own.has(left) { @own = [left] }
+// Looks at a file without reading it.
+fn glance_at(path: Path) -> Sighting {
+  stat = io.stat(path) else return :missing
+  if stat.kind == :file { :unread(stat.size) } else { :not_a_file }
+}
+
+// Reads the file, unless its size is enough to judge it by.
+fn OpenBook.look_closely(self) -> Sighting {
+  file = file_details.open_regular_file(@path)
+  seen: Sighting = :unread(file.size())
+  if @known.judge(seen) == :undecided { :contents(fingerprint(file.read_all())) } else { seen }
 }

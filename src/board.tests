@@ -25,7 +25,7 @@ fn check_snip(edit player: Player, key: Str = " ") {
 
 // Expects every cell of both sheets to show what's there, once nothing is in the air.
 fn check_sheets(edit player: Player) {
-  player.settle()
+  player.let_everything_land()
   (journey, screen) = (player.journey(), player.look())
   landing = player.game.attempt().plan()?.preview() else Sheet.blank()
   for spot in grid.spots() {
@@ -152,7 +152,7 @@ test "the frame is open only where she starts, and the house stands where she en
   }
 
   player.press(solutions.all[page])
-  player.settle()
+  player.let_everything_land()
   end = player.look()
   door = 13 + pages.all[page].home_row
   expect end.text_at(3, 2 + pages.all[page].gate_row, 1) == " "

@@ -1,28 +1,15 @@
 import random
-import ./keys
+import ./letters { landed_game_after, let_everything_land, run_letters }
 import ./solutions
 
 const first_edition: [u8] = embed "first_edition.book"
 
-fn play(edit game: App, typed: Str) {
-  for letter in typed.chars {
-    game.run(keys.command_for(:char(letter)) else panic("{letter} does nothing"))
-  }
-
-  while game.in_motion is not none { game.advance_motion() }
-}
-
-fn after_typing(typed: Str) -> App {
-  var game = App.new()
-  play(edit game, typed)
-  game
-}
-
 test "the whole game comes back after each key of each solution, and each undo of it" {
   page = each(0..solutions.all.size)
-  var game = after_typing("n".repeat(page))
+  var game = landed_game_after("n".repeat(page))
   for letter in "{solutions.all[page]}r{"u".repeat(17)}".chars {
-    play(edit game, "{letter}")
+    run_letters(edit game, "{letter}")
+    let_everything_land(edit game)
     expect decode(encode(game)) == game
   }
 }
@@ -32,15 +19,18 @@ test "so it does after aimless play on many pages" (seed: Int) {
   runs = ["w", "a", "s", "d", " ", " d", " w", " s", "1", "2", "3", "4", "f", "u", "r", "n", "p"]
   for _ in 0..60 {
     run = rng.choice(runs) else panic("there are keys to choose from")
-    play(edit game, run.repeat(if rng.below(4) == 0 { 25 } else { 1 }))
+    run_letters(edit game, run.repeat(if rng.below(4) == 0 { 25 } else { 1 }))
+    let_everything_land(edit game)
   }
 
   expect decode(encode(game)) == game
 }
 
 test "so it does when her trip has ended badly" {
-  (soaked, fallen) =
-    (after_typing("n d{" w".repeat(6)}{" d".repeat(25)}"), after_typing("n{" d".repeat(25)}"))
+  (soaked, fallen) = (
+    landed_game_after("n d{" w".repeat(6)}{" d".repeat(25)}"),
+    landed_game_after("n{" d".repeat(25)}"),
+  )
   expect soaked.attempt().journey.place is :soaked(_) and decode(encode(soaked)) == soaked
   expect fallen.attempt().journey.place is :fallen(_) and decode(encode(fallen)) == fallen
 }
@@ -49,11 +39,11 @@ test "a book reopens with the help closed and everything landed" {
   var game = App.new()
   game.run(:snip)
   game.run(:toggle_help)
-  expect decode(encode(game)) == after_typing(" ")
+  expect decode(encode(game)) == landed_game_after(" ")
 }
 
 test "a book is refused if any byte is changed, or it's cut short or added to" {
-  saved = encode(after_typing(solutions.all[0] + "r"))
+  saved = encode(landed_game_after(solutions.all[0] + "r"))
   for at in 0..saved.size {
     flaw: Flaw = if at < first_line.size { :not_a_book } else { :damaged }
     expect flaw_of(saved[..at]) == flaw
@@ -89,6 +79,6 @@ test "a good checksum doesn't open a book with the wrong pages, or an impossible
 // A book holds moves, so a change to a page or a rule changes what old books mean.
 test "a book that the first release wrote still opens as it was left" {
   game = decode(first_edition)
-  expect game == after_typing(solutions.all.join("n") + "nrnnnr1 dddd dddd2fw")
+  expect game == landed_game_after(solutions.all.join("n") + "nrnnnr1 dddd dddd2fw")
   expect game.attempts.map(page => page.best else 0) == [7, 8, 7, 9, 11, 12, 13, 13]
 }

@@ -62,8 +62,8 @@ test "a key does the same during a celebration as after it" {
   for key in ["u", "r", "n", "f", "?"] {
     var hasty = copy winner, patient = copy winner
     hasty.press(key)
-    hasty.settle()
-    patient.settle()
+    hasty.let_everything_land()
+    patient.let_everything_land()
     patient.press(key)
     expect hasty.game == patient.game
   }

@@ -1,35 +1,27 @@
 import ./app { App }
 import ./grid { Direction }
+import ./letters { game_just_after }
 import ./pages
 import ./player { Player }
 import ./scissors { Scissors, Shape }
 import ./solutions
 
-fn after_typing(keys: Str) -> App {
-  var game = App.new()
-  for letter in keys.chars {
-    game.run(command_for(:char(letter)) else panic("{letter} does nothing"))
-  }
-
-  game
-}
-
 test "every page can be won in its par" {
   page = each(0..pages.all.size)
-  game = after_typing("n".repeat(page) + solutions.all[page])
+  game = game_just_after("n".repeat(page) + solutions.all[page])
   expect game.attempt().journey.place == :home
   expect game.attempt().best == pages.all[page].par
 }
 
 test "no page is won by cutting straight across" {
-  game = after_typing("n".repeat(each(0..pages.all.size)) + " d".repeat(25) + "a".repeat(25))
+  game = game_just_after("n".repeat(each(0..pages.all.size)) + " d".repeat(25) + "a".repeat(25))
   expect not game.attempt().journey.is_cutting() and game.attempt().best is none
 }
 
 test "the pages turn both ways, and keep their cuts" {
-  expect after_typing("p").open_page == pages.all.size - 1
-  expect after_typing(" n").attempt().journey.snips == 0
-  expect after_typing(" np").attempt().journey.snips == 1
+  expect game_just_after("p").open_page == pages.all.size - 1
+  expect game_just_after(" n").attempt().journey.snips == 0
+  expect game_just_after(" np").attempt().journey.snips == 1
 }
 
 test "arrows and both sets of small letters all walk" {
@@ -46,11 +38,11 @@ test "each direction key cuts the paper that she faces with Shift, and not witho
   )
   var player = Player.new(0)
   player.press("{to_face_paper}{letters[0]}{letters[1]}\x1b[{arrow}\x1bO{arrow}")
-  expect player.game == after_typing(to_face_paper) and player.game.attempt().plan() is not none
+  expect player.game == game_just_after(to_face_paper) and player.game.attempt().plan() is not none
 
   // The last two are Shift with the arrow, as xterm and rxvt send it.
   player.press(each(each(letters).upper_ascii(), "\x1b[1;2{arrow}", "\x1b[{arrow.lower_ascii()}"))
-  expect player.game == after_typing("{to_face_paper} {letters[0]}")
+  expect player.game == game_just_after("{to_face_paper} {letters[0]}")
 }
 
 test "Shift makes no difference to any other key" {
@@ -150,5 +142,5 @@ test "each named key does what its letter does, however a terminal spells it" {
   start = if letter == "s" { " ddw" } else { " dds" }  // From here, the key changes something.
   var player = Player.new(0)
   player.press(start + each(keys))
-  expect player.game == after_typing(start + letter) and player.game != after_typing(start)
+  expect player.game == game_just_after(start + letter) and player.game != game_just_after(start)
 }

@@ -1,10 +1,12 @@
 // A player for tests, who types at the real view and reads the screen that it draws. The places,
 // marks and colors are written out again here, so that a slip in the drawing can't change both.
+import colors { ColorSupport }
 import extra/term_ui as ui
 import extra/tui { Color, Frame, Style }
 import ./app { App }
 import ./grid { Spot }
 import ./journey { Journey }
+import ./letters
 import ./paper { Paper }
 import ./view
 
@@ -12,16 +14,25 @@ pub type Player { pub readonly game: App, session: ui.Session }
 
 // Starts the game on an 80 by 24 screen, and turns to a page.
 pub fn Player.new(page: Size) -> Player {
-  var player = Player { game: App.new(), session: ui.Session.new((80, 24)) }
+  var player = Player.with_size(80, 24)
   player.press("n".repeat(page))
   player
 }
 
+// Nothing has been drawn yet, so the first keys are typed ahead.
+pub fn Player.with_size(columns: Int, rows: Int) -> Player {
+  Player { game: App.new(), session: ui.Session.new((columns, rows)) }
+}
+
 pub fn Player.journey(self) -> Journey { @game.attempt().journey }
+
+pub fn Player.has_quit(self) -> Bool { @session.has_quit() }
+
+pub fn Player.resize(edit self, columns: Int, rows: Int) { @session.resize((columns, rows)) }
 
 pub fn Player.press(edit self, keys: Str) {
   @session.send_keys(keys)
-  _ = render(edit @session, edit @game)
+  _ = @render(:true_color)
 }
 
 // Lets the animation go on by this many pictures, or until it ends.
@@ -29,22 +40,49 @@ pub fn Player.wait(edit self, ticks: Int) {
   for _ in 0..ticks { @game.advance_motion() }
 }
 
-pub fn Player.settle(edit self) {
-  while @game.in_motion is not none { @game.advance_motion() }
+pub fn Player.let_everything_land(edit self) { letters.let_everything_land(edit @game) }
+
+pub fn Player.look(edit self, palette: ColorSupport = :true_color) -> Screen {
+  Screen.new(@render(palette))
 }
 
-pub fn Player.look(edit self) -> Screen { Screen.new(render(edit @session, edit @game)) }
-
-pub fn render(edit session: ui.Session, edit game: App) -> Frame {
-  session.render((edit provider) => with ui.View = edit provider {
-    view.show(edit game, :true_color)
-  })
+// The text of each screen that the view's own timer brings, until nothing is moving.
+pub fn Player.film(edit self) -> List<Text> {
+  var screens = List<Text>()
+  loop {
+    screens.push(@look().text)
+    @session.advance(@session.next_timeout() else return screens)
+  }
 }
 
-pub type Screen { lines: List<List<(Char, Style)>> }
+fn Player.render(edit self, palette: ColorSupport) -> Frame {
+  edit game = @game
+  @session.render((edit provider) => with ui.View = edit provider { view.show(edit game, palette) })
+}
+
+// A new game's player, who has typed these keys. Whatever they threw in the air is still there.
+pub fn player_just_after(keys: Str) -> Player {
+  var player = Player.with_size(80, 24)
+  player.press(keys)
+  player
+}
+
+pub fn text_just_after(keys: Str) -> Text {
+  var player = player_just_after(keys)
+  player.look().text
+}
+
+pub fn landed_screen_after(keys: Str) -> Screen {
+  var player = player_just_after(keys)
+  player.let_everything_land()
+  player.look()
+}
+
+pub type Screen { pub readonly text: Text, lines: List<List<(Char, Style)>> }
 
 pub fn Screen.new(frame: Frame) -> Screen {
   Screen {
+    text: frame.text(),
     lines: frame.runs()
       .map(runs => runs.flat_map(run => run.text.char_list().map(char => (char, run.style)))),
   }

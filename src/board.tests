@@ -54,14 +54,14 @@ fn check_sheets(edit player: Player) {
   }
 }
 
-fn press(edit player: Player, letter: Char) {
+fn press_and_check_any_snip(edit player: Player, letter: Char) {
   if letter == ' ' { check_snip(edit player) } else { player.press("{letter}") }
 }
 
 test "each snip of each solution does just what the screen showed" {
   page = each(0..pages.all.size)
   var player = Player.new(page)
-  for letter in solutions.all[page].chars { press(edit player, letter) }
+  for letter in solutions.all[page].chars { press_and_check_any_snip(edit player, letter) }
 }
 
 test "so does each snip of a long, aimless game, even with paper in the air" {
@@ -69,7 +69,7 @@ test "so does each snip of a long, aimless game, even with paper in the air" {
   var player = Player.new(page), rng = random.new(page)
   for _ in 0..400 {
     letter = rng.choice("wwaassdddd  1234f".char_list()) else panic("there are keys to choose from")
-    press(edit player, letter)
+    press_and_check_any_snip(edit player, letter)
     if not player.journey().is_cutting() { player.press("u") }
     player.wait(rng.below(5))
   }

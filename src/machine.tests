@@ -5,6 +5,7 @@ import server/scenarios { HostProcess, becomes_true, start_command, wait }
 import ./main
 import ./player { Screen }
 
+// What the game writes as it leaves the full screen.
 pub const leave_screen = "\x1b[?1049l"
 
 pub fn at_home(scene: fn() fails io.Error) {
@@ -16,11 +17,14 @@ pub fn at_home(scene: fn() fails io.Error) {
   )
 }
 
-pub fn frame_of(game: HostProcess) -> tui.Frame {
+// What a blank terminal would show after this output.
+pub fn replay(output: [u8]) -> tui.Frame {
   var pane = tui.Pane.new(80, 24, 0)
-  _ = pane.push(game.terminal_output().bytes)
+  _ = pane.push(output)
   pane.frame(0)
 }
+
+pub fn frame_of(game: HostProcess) -> tui.Frame { replay(game.terminal_output()) }
 
 pub fn look(game: HostProcess) -> Screen { Screen.new(frame_of(game)) }
 
@@ -32,9 +36,16 @@ pub fn start(arguments: Str = "") -> HostProcess {
   game
 }
 
+// Types the keys, and waits just long enough for the screen to show what they did.
 pub fn press(game: HostProcess, keys: Str) {
   game.type_text(keys)
   wait(20ms)
+}
+
+// Types the keys, and waits a second, in which paper lands and a working disk saves the book.
+pub fn press_and_rest(game: HostProcess, keys: Str) {
+  game.type_text(keys)
+  wait(1s)
 }
 
 pub fn quit(game: HostProcess) {

@@ -3,6 +3,7 @@ import sockets { FakeSignals }
 import system { FakeDisk, FakeEnv, FakeLog, FakeStdin, FakeStdout }
 import unix { FakeTerminal }
 import extra/tui
+import ./machine { leave_screen, replay }
 import ./solutions
 
 fn with_a_home() -> FakeEnv {
@@ -53,11 +54,8 @@ fn shown_on(term: Str, keys: Str) -> List<tui.Run> {
   Stdin.after(3s, "\x03")
   expect main() == 130
 
-  // This is the sequence that leaves the full screen.
-  (drawn, _) = Stdout.out.cut_bytes("\x1b[?1049l")
-  var pane = tui.Pane.new(80, 24, 0)
-  _ = pane.push(drawn)
-  pane.frame(0).runs().flat_map(row => row)
+  (drawn, _) = Stdout.out.cut_bytes(leave_screen)
+  replay(drawn).runs().flat_map(row => row)
 }
 
 test "water has waves on a terminal with only 16 colors" {

@@ -2,22 +2,15 @@
 import file_details
 import io
 import server/scenarios { HostProcess, read_file_bytes, wait, write_file }
-import ./machine { at_home, kill, leave_screen, quit, shows, start }
-
-fn play(game: HostProcess, keys: Str) {
-  game.type_text(keys)
-  wait(1s)
-}
+import ./machine { at_home, kill, leave_screen, press_and_rest, quit, shows, start }
+import ./solutions
 
 // Book a has one snip, and b has a star.
 fn with_two_books(scene: fn() fails io.Error) {
   at_home(() => {
-    for (name, keys) in [
-      ("a", "D"),
-      ("b", "2fDDDWd1DDDDDDDD2DDD1DDDD2fDDDDDDSDAAWAAAAAAAAAAAAAAAAAAAAASA"),
-    ] {
+    for (name, keys) in [("a", "D"), ("b", solutions.pond_with_shift)] {
       game = start("--book {name}")
-      play(game, keys)
+      press_and_rest(game, keys)
       quit(game)
     }
 
@@ -46,7 +39,7 @@ test "saving goes on in the book that was opened, when its link is pointed at an
     point("current", "a")
     game = start("--book current")
     point("current", "b")
-    play(game, "DDDD")
+    press_and_rest(game, "DDDD")
     expect not shows(game, "Not saved")
     quit(game)
     expect io.read("b") == before and file_details.link_target("current") == "b".bytes
@@ -63,7 +56,7 @@ test "the same goes for a link to the book's folder" with scenarios {
     point("current", "x")
     game = start("--book current/book")
     point("current", "y")
-    play(game, "DDDD")
+    press_and_rest(game, "DDDD")
     quit(game)
     expect io.read("y/book") == io.read("b") and opens_with("x/book", "Snips 2")
   })
@@ -84,7 +77,7 @@ test "a backup that's copied over an open book is left alone, until it's moved a
   with_two_books(() => {
     game = start("--book a")
     io.copy_file("b", "a")
-    play(game, "DDDD")
+    press_and_rest(game, "DDDD")
     expect shows(game, "Not saved")
     if is_moved {
       io.rename("a", "c")
@@ -102,7 +95,7 @@ test "with nothing to save, quitting says nothing of a file in the book's place"
   with_two_books(() => {
     game = start("--book a")
     io.copy_file("b", "a")
-    play(game, keys)
+    press_and_rest(game, keys)
     quit(game)
     expect game.terminal_output().ends_with(leave_screen) and opens_with("a", "Best 7")
   })
@@ -113,9 +106,9 @@ test "a second game that got in when the lock was deleted keeps its play" with s
     first = start("--book a")
     io.remove("a.offcut-lock")
     second = start("--book a")
-    play(second, "n" + "D".repeat(24))
+    press_and_rest(second, "n" + "D".repeat(24))
     quit(second)
-    play(first, "d")
+    press_and_rest(first, "d")
     expect shows(first, "Not saved")
     expect quit_unsaved(first).contains("was changed outside this game")
     expect opens_with("a", "Updraft") and opens_with("a", "Snips 6")
@@ -131,7 +124,7 @@ test "a book whose folder takes the place of this one's is left alone" with scen
     game = start("--book x/book")
     io.rename("x", "old")
     io.rename("y", "x")
-    play(game, "DDDD")
+    press_and_rest(game, "DDDD")
     expect quit_unsaved(game).contains("was changed outside this game")
     expect opens_with("x/book", "Best 7")
   })
@@ -141,7 +134,7 @@ test "a file that's put there while a save waits for a slow disk is left alone" 
   with_two_books(() => {
     game = start("--book a")
     scenarios.set_disk_fault(:slow(2s))
-    play(game, "d")
+    press_and_rest(game, "d")
     write_file("a", "shopping list")
     wait(5s)
     expect shows(game, "Not saved") and io.read_text("a") == "shopping list"
@@ -158,7 +151,7 @@ test "of two games that save one book at the same time, one does and the other s
     scenarios.set_disk_fault(:slow(50ms))
     first.type_text("d")
     wait(delay)
-    play(second, "n")
+    press_and_rest(second, "n")
     expect shows(first, "Not saved") != shows(second, "Not saved")
     (saver, other, page) = if shows(second, "Not saved") {
       (first, second, "The Pond")
@@ -174,7 +167,7 @@ test "of two games that save one book at the same time, one does and the other s
 test "quitting writes a deleted book again" with scenarios {
   with_two_books(() => {
     game = start("--book a")
-    play(game, "DDDD")
+    press_and_rest(game, "DDDD")
     io.remove("a")
     quit(game)
     expect opens_with("a", "Snips 2")
@@ -187,7 +180,7 @@ test "if the book's whole folder is gone, quitting says that the play wasn't sav
     io.make_folders("x")
     io.rename("a", "x/a")
     game = start("--book x/a")
-    play(game, "DDDD")
+    press_and_rest(game, "DDDD")
     io.remove_tree("x")
     if is_now_a_file { write_file("x", "shopping list") }
     expect not quit_unsaved(game).contains("changed")
@@ -198,7 +191,7 @@ test "opening the help writes a deleted book again, so a kill then loses nothing
   with_two_books(() => {
     game = start("--book a")
     io.remove("a")
-    play(game, "?")
+    press_and_rest(game, "?")
     kill(game)
     expect opens_with("a", "Snips 1")
   })
@@ -209,8 +202,8 @@ test "play that another file kept from being saved stays unsaved, even once it's
   with_two_books(() => {
     game = start("--book a")
     write_file("a", "shopping list")
-    play(game, "f")
-    play(game, "f")
+    press_and_rest(game, "f")
+    press_and_rest(game, "f")
     expect shows(game, "Not saved")
     expect quit_unsaved(game).contains("the book was changed outside this game")
     expect io.read_text("a") == "shopping list"
@@ -221,7 +214,7 @@ test "saving goes on in a working folder that has been renamed" with scenarios {
   with_two_books(() => {
     game = start("--book a")
     io.rename("/here", "/moved")
-    play(game, "DDDD")
+    press_and_rest(game, "DDDD")
     expect not shows(game, "Not saved")
     quit(game)
     expect opens_with("/moved/a", "Snips 2")

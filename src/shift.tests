@@ -1,6 +1,7 @@
 // These tests cut her way through with Shift, and read what the screen then shows.
 import ./grid { Spot }
 import ./player { Player, Screen, landed_screen_after }
+import ./solutions
 
 // Columns and rows of the forest count from 1 here, so the gate is column 0.
 fn expect_girl(keys: Str, look: Str, column: Int, row: Int, snips: Int) {
@@ -50,7 +51,7 @@ test "the frame stops her, and the paper that she was facing isn't cut" {
 }
 
 test "The Pond can be won with Shift held, out and home" {
-  screen = landed_screen_after("2fDDDWd1DDDDDDDD2DDD1DDDD2fDDDDDDSDAAWAAAAAAAAAAAAAAAAAAAAASA")
+  screen = landed_screen_after(solutions.pond_with_shift)
   expect screen.places_of("Home in 7 snips!") == [(1, 22)]
   expect screen.places_of("Best 7") == [(57, 4)] and screen.places_of("★") == [(57, 2)]
 }

@@ -3,9 +3,10 @@ import io
 import server/scenarios {
   HostProcess, becomes_true, read_file_bytes, start_command, wait, write_file,
 }
-import extra/tui
 import ./grid { Spot }
-import ./machine { at_home, frame_of, kill, leave_screen, look, press, quit, shows, start, suspend }
+import ./machine {
+  at_home, frame_of, kill, leave_screen, look, press, quit, replay, shows, start, suspend,
+}
 import ./main
 import ./solutions
 
@@ -338,9 +339,8 @@ test "Ctrl-L draws the whole screen again, just as it was" with scenarios {
     wait(1s)
     (before, drawn) = (frame_of(game).runs(), game.terminal_output().size)
     press(game, "\x0c")
-    var blank = tui.Pane.new(80, 24, 0)
-    _ = blank.push(game.terminal_output().bytes[drawn..])
-    expect blank.frame(0).runs() == before and frame_of(game).runs() == before
+    expect replay(game.terminal_output().bytes[drawn..]).runs() == before
+    expect frame_of(game).runs() == before
     expect look(game).places_of("♀✂") == [(10, 7)] and shows(game, "Snips 1")
   })
 }

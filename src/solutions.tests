@@ -10,6 +10,9 @@ pub const all: List<Text> = [
   " dddsdf dddwd ddd2f ddsdsf ssd3 ddd1 dddf aaaaaaawwawaaaaas3 wdddddsdssdddddddwd2f ddwd1f assaaaaaaaaawwawasf sssddddddsf dddwddwddddaasawasaaaasasawaaaasa",
 ]
 
+// Wins The Pond in its par, with Shift held to cut her way through.
+pub const pond_with_shift = "2fDDDWd1DDDDDDDD2DDD1DDDD2fDDDDDDSDAAWAAAAAAAAAAAAAAAAAAAAASA"
+
 // Pages that can be won in one snip fewer, and how.
 pub const under_par: List<(Size, Text)> = [
   (

@@ -23,7 +23,7 @@ fn start(state_folder: Setting) -> Game {
   began = Clock.monotonic()
   :started(child) = exec.start(program, options) else panic("it didn't start")
   var game = Game { child, screen: tui.Pane.new(80, 24, 0) }
-  game.press("", "Snips")
+  game.wait_to_see("Snips")
   if Clock.monotonic() - began > 2s { panic("it took over two seconds to open") }
   game
 }
@@ -36,16 +36,18 @@ fn wait_for(terminal: net.Conn, edit screen: tui.Pane, text: Str) {
   }
 }
 
-fn Game.press(edit self, keys: Str, until: Str) {
+fn Game.press_until(edit self, keys: Str, text: Str) {
   terminal = Exec.stream(@child, :input) else panic("it has no terminal")
   terminal.add(keys.bytes)
-  wait_for(terminal, edit @screen, until)
+  wait_for(terminal, edit @screen, text)
 }
+
+fn Game.wait_to_see(edit self, text: Str) { @press_until("", text) }
 
 // Turns from the first page and back, to be sure that all of the keys have been played.
 fn Game.press_all(edit self, keys: Str) {
-  @press("{keys}n", "Updraft")
-  @press("p", "The Pond")
+  @press_until("{keys}n", "Updraft")
+  @press_until("p", "The Pond")
 }
 
 fn Game.quit(self) {
@@ -59,23 +61,23 @@ fn Game.quit(self) {
 
 fn win_over_four_sittings() {
   var game = start("pond")
-  game.press("", "Snips 0")
-  game.press("2f dddwd1 dddd ", "Snips 3")
+  game.wait_to_see("Snips 0")
+  game.press_until("2f dddwd1 dddd ", "Snips 3")
   Net.close(Exec.stream(game.child, :input) else panic("it has no terminal"))
   _ = exec.wait_for_end(game.child)
 
   game = start("pond")
-  game.press("dddd2 ddd1 dddd2f ddd ddd\x1b[B", "Step off the edge!")
+  game.press_until("dddd2 ddd1 dddd2f ddd ddd\x1b[B", "Step off the edge!")
   _ = tasks.sleep(2s)
   _ = Exec.signal(game.child, :kill, false)
   _ = exec.wait_for_end(game.child)
 
   game = start("pond")
-  game.press("\x1b[Caaw{"a".repeat(21)}sa", "Home in 7 snips!")
+  game.press_until("\x1b[Caaw{"a".repeat(21)}sa", "Home in 7 snips!")
   game.quit()
 
   game = start("pond")
-  game.press("", "Best 7")
+  game.wait_to_see("Best 7")
   game.quit()
 }
 
@@ -85,12 +87,12 @@ fn undo_ten_thousand_things() {
   game.quit()
 
   game = start("long")
-  game.press("", "Snips 0")
+  game.wait_to_see("Snips 0")
   for _ in 0..33 { game.press_all("u".repeat(303)) }  // 9,999 in all
-  game.press("", "Snips 1")
-  game.press("u", "Snips 0")
+  game.wait_to_see("Snips 1")
+  game.press_until("u", "Snips 0")
   game.press_all("u")
-  game.press("", "Snips 0")
+  game.wait_to_see("Snips 0")
   game.quit()
 }
 

@@ -1,32 +1,6 @@
 // However the game is left, its book then has all the play.
-import server/scenarios { HostProcess, remove_file, wait, write_file }
-import ./machine { at_home, kill, press, shows, start, suspend }
-
-// A real terminal that's closed both ends the input and sends SIGHUP.
-table Way         | exit_code: Int {
-  q               | 0
-  ctrl_c          | 130
-  sigterm         | 143
-  end_of_input    | 130
-  sighup          | 129
-  ctrl_z_and_kill | 137
-}
-
-fn leave(game: HostProcess, way: Way) -> Int? {
-  match way {
-    :q => game.type_text("q")
-    :ctrl_c => game.type_text("\x03")
-    :sigterm => game.signal(:term)
-    :end_of_input => game.close_input()
-    :sighup => game.signal(:hup)
-    :ctrl_z_and_kill => {
-      suspend(game)
-      kill(game)
-    }
-  }
-
-  game.wait_for_exit(1s)
-}
+import server/scenarios { remove_file, wait, write_file }
+import ./machine { Way, at_home, leave, press, shows, start }
 
 // What has become of the latest play.
 type Fate = not_yet_saved | saved | disk_was_full | disk_was_failing
@@ -48,7 +22,7 @@ test "with a working disk, each way of leaving keeps all the play, whatever came
     if mishap == :deleted { remove_file("a") }
     if mishap == :emptied { write_file("a", "") }
     if is_small { first.resize(40, 10) }
-    expect leave(first, way) == way.exit_code
+    leave(first, way)
 
     game = start("--book a")
     expect shows(game, "Snips 2")

@@ -48,11 +48,6 @@ pub fn press_and_rest(game: HostProcess, keys: Str) {
   wait(1s)
 }
 
-pub fn quit(game: HostProcess) {
-  game.type_text("q")
-  expect game.wait_for_exit(1s) == 0
-}
-
 pub fn kill(game: HostProcess) {
   game.signal(:kill)
   expect game.wait_for_exit(1s) is not none
@@ -61,4 +56,46 @@ pub fn kill(game: HostProcess) {
 pub fn suspend(game: HostProcess) {
   game.type_text("\x1a")
   expect becomes_true(1s, () => game.terminal_output().contains(leave_screen))
+}
+
+// The ways of leaving a game, with the exit code of each if the play is saved. A real terminal
+// that's closed both ends the input and sends SIGHUP.
+pub table Way     | exit_code: Int {
+  q               | 0
+  ctrl_c          | 130
+  sigterm         | 143
+  end_of_input    | 130
+  sighup          | 129
+  ctrl_z_and_kill | 137
+}
+
+pub fn begin_leaving(game: HostProcess, way: Way) {
+  match way {
+    :q => game.type_text("q")
+    :ctrl_c => game.type_text("\x03")
+    :sigterm => game.signal(:term)
+    :end_of_input => game.close_input()
+    :sighup => game.signal(:hup)
+    :ctrl_z_and_kill => {
+      suspend(game)
+      kill(game)
+    }
+  }
+}
+
+// Expects the game to end promptly, as one does that has saved its play.
+pub fn leave(game: HostProcess, way: Way) {
+  begin_leaving(game, way)
+  expect game.wait_for_exit(1s) == way.exit_code
+}
+
+pub fn quit(game: HostProcess) { leave(game, :q) }
+
+// Leaves, and returns the one line that says why the play wasn't saved.
+pub fn leave_unsaved(game: HostProcess, way: Way) -> Text {
+  begin_leaving(game, way)
+  expect game.wait_for_exit(1s) == if way == :q { 1 } else { way.exit_code }
+  (_, some(after)) = game.terminal_output().cut_text(leave_screen) else panic("it wasn't left")
+  expect after.lines().size == 1 and after.contains("your latest play was not saved")
+  after
 }

@@ -1,8 +1,8 @@
 // These tests change the files around a game while it's being played.
 import file_details
 import io
-import server/scenarios { HostProcess, read_file_bytes, wait, write_file }
-import ./machine { at_home, kill, leave_screen, press_and_rest, quit, shows, start }
+import server/scenarios { wait, write_file }
+import ./machine { at_home, kill, leave_screen, leave_unsaved, press_and_rest, quit, shows, start }
 import ./solutions
 
 // Book a has one snip, and b has a star.
@@ -62,15 +62,6 @@ test "the same goes for a link to the book's folder" with scenarios {
   })
 }
 
-// Quits, and returns the one line that says why the play wasn't saved.
-fn quit_unsaved(game: HostProcess) -> Text {
-  game.type_text("q")
-  expect game.wait_for_exit(1s) == 1
-  (_, some(after)) = game.terminal_output().cut_text(leave_screen) else panic("it wasn't left")
-  expect after.lines().size == 1 and after.contains("your latest play was not saved")
-  after
-}
-
 test "a backup that's copied over an open book is left alone, until it's moved away"
     with scenarios {
   is_moved = each(false, true)
@@ -84,7 +75,7 @@ test "a backup that's copied over an open book is left alone, until it's moved a
       quit(game)
       expect opens_with("a", "Snips 2") and opens_with("c", "Best 7")
     } else {
-      expect quit_unsaved(game).contains("was changed outside this game")
+      expect leave_unsaved(game, :q).contains("was changed outside this game")
       expect opens_with("a", "Best 7")
     }
   })
@@ -110,7 +101,7 @@ test "a second game that got in when the lock was deleted keeps its play" with s
     quit(second)
     press_and_rest(first, "d")
     expect shows(first, "Not saved")
-    expect quit_unsaved(first).contains("was changed outside this game")
+    expect leave_unsaved(first, :q).contains("was changed outside this game")
     expect opens_with("a", "Updraft") and opens_with("a", "Snips 6")
   })
 }
@@ -125,7 +116,7 @@ test "a book whose folder takes the place of this one's is left alone" with scen
     io.rename("x", "old")
     io.rename("y", "x")
     press_and_rest(game, "DDDD")
-    expect quit_unsaved(game).contains("was changed outside this game")
+    expect leave_unsaved(game, :q).contains("was changed outside this game")
     expect opens_with("x/book", "Best 7")
   })
 }
@@ -160,7 +151,8 @@ test "of two games that save one book at the same time, one does and the other s
     }
 
     quit(saver)
-    expect quit_unsaved(other).contains("was changed outside this game") and opens_with("a", page)
+    expect leave_unsaved(other, :q).contains("was changed outside this game")
+      and opens_with("a", page)
   })
 }
 
@@ -183,7 +175,7 @@ test "if the book's whole folder is gone, quitting says that the play wasn't sav
     press_and_rest(game, "DDDD")
     io.remove_tree("x")
     if is_now_a_file { write_file("x", "shopping list") }
-    expect not quit_unsaved(game).contains("changed")
+    expect not leave_unsaved(game, :q).contains("changed")
   })
 }
 
@@ -205,7 +197,7 @@ test "play that another file kept from being saved stays unsaved, even once it's
     press_and_rest(game, "f")
     press_and_rest(game, "f")
     expect shows(game, "Not saved")
-    expect quit_unsaved(game).contains("the book was changed outside this game")
+    expect leave_unsaved(game, :q).contains("the book was changed outside this game")
     expect io.read_text("a") == "shopping list"
   })
 }

@@ -5,7 +5,8 @@ import server/scenarios {
 }
 import ./grid { Spot }
 import ./machine {
-  at_home, frame_of, kill, leave_screen, look, press, quit, replay, shows, start, suspend,
+  Way, at_home, begin_leaving, frame_of, kill, leave, leave_screen, leave_unsaved, look, press,
+  quit, replay, shows, start, suspend,
 }
 import ./main
 import ./solutions
@@ -79,19 +80,14 @@ test "Ctrl-C keeps a star, and the win that a restart put away" with scenarios {
 
 test "a closed terminal or SIGTERM loses nothing, with paper in the air or no room to show it"
     with scenarios {
-  (ending, is_small) = (each("close", "hup", "term"), each(false, true))
+  (way, is_small) = (each(Way.end_of_input, Way.sighup, Way.sigterm), each(false, true))
   at_home(() => {
     first = start()
     press(first, "n")
     press(first, " ")
     if is_small { first.resize(40, 10) }
-    match ending {
-      "close" => first.close_input()
-      "hup" => first.signal(:hup)
-      else => first.signal(:term)
-    }
+    leave(first, way)
 
-    expect first.wait_for_exit(1s) is not none
     game = start()
     expect shows(game, "Updraft") and shows(game, "Snips 1")
     screen = look(game)
@@ -206,7 +202,7 @@ test "a kill in the midst of steady play on a slow disk loses at most a second" 
 
 test "keys don't wait for a slow disk, and leaving in the middle of a save loses nothing"
     with scenarios {
-  is_signaled = each(false, true)
+  way = each(Way.q, Way.sighup)
   at_home(() => {
     first = start()
     scenarios.set_disk_fault(:slow(500ms))
@@ -215,10 +211,10 @@ test "keys don't wait for a slow disk, and leaving in the middle of a save loses
       expect shows(first, "Snips {snips}")
     }
 
-    if is_signaled { first.signal(:hup) } else { first.type_text("q") }
+    begin_leaving(first, way)
     wait(700ms)
-    if is_signaled { first.signal(:hup) }
-    expect first.wait_for_exit(5s) == if is_signaled { 129 } else { 0 }
+    if way == :sighup { begin_leaving(first, way) }  // A second hangup mustn't cut the save short.
+    expect first.wait_for_exit(5s) == way.exit_code
     scenarios.set_disk_fault(:ok)
     expect shows(start(), "Snips 3")
   })
@@ -238,15 +234,11 @@ fn on_a_failing_disk(fault: scenarios.DiskFault) -> HostProcess {
 
 test "if saving keeps failing, the game says so at the end, and the last good book stays"
     with scenarios {
-  (fault, (key, exit_code)) =
-    (each(scenarios.DiskFault.full, scenarios.DiskFault.error), each(("q", 1), ("\x03", 130)))
+  (fault, way) =
+    (each(scenarios.DiskFault.full, scenarios.DiskFault.error), each(Way.q, Way.ctrl_c))
   at_home(() => {
     game = on_a_failing_disk(fault)
-    game.type_text(key)
-    expect game.wait_for_exit(1s) == exit_code
-
-    (_, some(after)) = game.terminal_output().cut_text(leave_screen) else panic("it wasn't left")
-    expect after.lines().size == 1 and after.contains("not saved") and after.contains(usual_book)
+    expect leave_unsaved(game, way).contains(usual_book)
     scenarios.set_disk_fault(:ok)
     expect shows(start(), "Snips 1")
   })

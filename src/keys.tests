@@ -1,6 +1,8 @@
+import server/scenarios
 import ./app { App }
 import ./grid { Direction }
 import ./letters { game_just_after }
+import ./machine { at_home, frame_of, look, press, press_and_rest, replay, shows, start }
 import ./pages
 import ./player { Player }
 import ./scissors { Scissors, Shape }
@@ -139,8 +141,20 @@ test "each named key does what its letter does, however a terminal spells it" {
     ("u", ["\x7f", "\x08"]),
   ]
   (letter, keys) = each(spellings)
-  start = if letter == "s" { " ddw" } else { " dds" }  // From here, the key changes something.
+  before = if letter == "s" { " ddw" } else { " dds" }  // From here, the key changes something.
   var player = Player.new(0)
-  player.press(start + each(keys))
-  expect player.game == game_just_after(start + letter) and player.game != game_just_after(start)
+  player.press(before + each(keys))
+  expect player.game == game_just_after(before + letter) and player.game != game_just_after(before)
+}
+
+test "Ctrl-L draws the whole screen again, just as it was" with scenarios {
+  at_home(() => {
+    game = start()
+    press_and_rest(game, "DDDD")
+    (before, drawn) = (frame_of(game).runs(), game.terminal_output().size)
+    press(game, "\x0c")
+    expect replay(game.terminal_output().bytes[drawn..]).runs() == before
+    expect frame_of(game).runs() == before
+    expect look(game).places_of("♀✂") == [(10, 7)] and shows(game, "Snips 1")
+  })
 }

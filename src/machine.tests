@@ -4,6 +4,9 @@ import extra/tui
 import server/scenarios { HostProcess, becomes_true, start_command, wait }
 import ./main
 import ./player { Screen }
+import ./solutions
+
+pub const usual_book = "/home/ann/.local/state/offcut-country/book"
 
 // What the game writes as it leaves the full screen.
 pub const leave_screen = "\x1b[?1049l"
@@ -98,4 +101,24 @@ pub fn leave_unsaved(game: HostProcess, way: Way) -> Text {
   (_, some(after)) = game.terminal_output().cut_text(leave_screen) else panic("it wasn't left")
   expect after.lines().size == 1 and after.contains("your latest play was not saved")
   after
+}
+
+// Book a has one snip, and b has a star.
+pub fn with_two_books(scene: fn() fails io.Error) {
+  at_home(() => {
+    for (name, keys) in [("a", "D"), ("b", solutions.pond_with_shift)] {
+      game = start("--book {name}")
+      press_and_rest(game, keys)
+      quit(game)
+    }
+
+    scene()
+  })
+}
+
+pub fn opens_with(book: Str, text: Str) -> Bool {
+  game = start("--book {book}")
+  is_shown = shows(game, text)
+  quit(game)
+  is_shown
 }

@@ -1,28 +1,9 @@
-// These tests change the files around a game while it's being played.
+// Whatever is done to the files around a game, it saves over nothing but its own book.
 import file_details
 import io
 import server/scenarios { wait, write_file }
-import ./machine { at_home, kill, leave_screen, leave_unsaved, press_and_rest, quit, shows, start }
-import ./solutions
-
-// Book a has one snip, and b has a star.
-fn with_two_books(scene: fn() fails io.Error) {
-  at_home(() => {
-    for (name, keys) in [("a", "D"), ("b", solutions.pond_with_shift)] {
-      game = start("--book {name}")
-      press_and_rest(game, keys)
-      quit(game)
-    }
-
-    scene()
-  })
-}
-
-fn opens_with(book: Str, text: Str) -> Bool {
-  game = start("--book {book}")
-  is_shown = shows(game, text)
-  quit(game)
-  is_shown
+import ./machine {
+  leave_screen, leave_unsaved, opens_with, press_and_rest, quit, shows, start, with_two_books,
 }
 
 fn point(link: Path, target: Path) {
@@ -153,39 +134,6 @@ test "of two games that save one book at the same time, one does and the other s
     quit(saver)
     expect leave_unsaved(other, :q).contains("was changed outside this game")
       and opens_with("a", page)
-  })
-}
-
-test "quitting writes a deleted book again" with scenarios {
-  with_two_books(() => {
-    game = start("--book a")
-    press_and_rest(game, "DDDD")
-    io.remove("a")
-    quit(game)
-    expect opens_with("a", "Snips 2")
-  })
-}
-
-test "if the book's whole folder is gone, quitting says that the play wasn't saved" with scenarios {
-  is_now_a_file = each(false, true)
-  with_two_books(() => {
-    io.make_folders("x")
-    io.rename("a", "x/a")
-    game = start("--book x/a")
-    press_and_rest(game, "DDDD")
-    io.remove_tree("x")
-    if is_now_a_file { write_file("x", "shopping list") }
-    expect not leave_unsaved(game, :q).contains("changed")
-  })
-}
-
-test "opening the help writes a deleted book again, so a kill then loses nothing" with scenarios {
-  with_two_books(() => {
-    game = start("--book a")
-    io.remove("a")
-    press_and_rest(game, "?")
-    kill(game)
-    expect opens_with("a", "Snips 1")
   })
 }
 

@@ -64,7 +64,7 @@ test "each snip of each solution does just what the screen showed" {
   for letter in solutions.all[page].chars { press_and_check_any_snip(edit player, letter) }
 }
 
-test "so does each snip of a long, aimless game, even with paper in the air" {
+test "each snip of a long, aimless game does what the screen showed, even with paper in the air" {
   page = each(0..pages.all.size)
   var player = Player.new(page), rng = random.new(page)
   for _ in 0..400 {
@@ -101,7 +101,7 @@ test "both sheets and the girl are drawn truly, all the way out and home" {
   }
 }
 
-test "so are they when she cuts straight across, and drops onto whatever is there" {
+test "both sheets and the girl are drawn truly when she cuts straight across, and drops" {
   var player = Player.new(each(0..pages.all.size))
   for _ in 0..=width {
     player.press(" d")

@@ -14,7 +14,7 @@ test "the whole game comes back after each key of each solution, and each undo o
   }
 }
 
-test "so it does after aimless play on many pages" (seed: Int) {
+test "the whole game comes back after aimless play on many pages" (seed: Int) {
   var game = App.new(), rng = random.new(seed)
   runs = ["w", "a", "s", "d", " ", " d", " w", " s", "1", "2", "3", "4", "f", "u", "r", "n", "p"]
   for _ in 0..60 {
@@ -26,7 +26,7 @@ test "so it does after aimless play on many pages" (seed: Int) {
   expect decode(encode(game)) == game
 }
 
-test "so it does when her trip has ended badly" {
+test "the whole game comes back when her trip has ended badly" {
   (soaked, fallen) = (
     landed_game_after("n d{" w".repeat(6)}{" d".repeat(25)}"),
     landed_game_after("n{" d".repeat(25)}"),

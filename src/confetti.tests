@@ -30,13 +30,13 @@ test "coming home brings a second of confetti, on every page" {
   expect time == 1080ms and 10 <= most <= 20
 }
 
-test "winning the last unwon page brings much more, whichever page that is" {
+test "winning the last unwon page brings a long shower of confetti, whichever page that is" {
   (time, most) =
     confetti_after(each(solutions.all.join("n"), "p" + solutions.all.reversed().join("p")))
   expect time == 2700ms and most >= 80
 }
 
-test "a later homecoming is celebrated briefly again" {
+test "once every page is won, a homecoming is celebrated only briefly" {
   expect confetti_after(solutions.all.join("n") + "ua").0 == 1080ms
 }
 
@@ -51,7 +51,7 @@ test "a slide in at the door is seen before the celebration" {
   expect moving.subject == :confetti(:page_won)
 }
 
-test "nothing else is celebrated, and undo, restart and turning the page clear the confetti" {
+test "a drop isn't celebrated, and undo, restart and turning the page clear the confetti" {
   keys = each(" dddd".repeat(6) + "d", solutions.all[0] + each("u", "r", "n", "np"))
   expect confetti_after(keys) == (0s, 0)
 }

@@ -12,7 +12,7 @@ test "fruit falls after its stem" {
   expect result.pieces == pictures(["\n..B", "\n\n.GG~"])
 }
 
-test "a second stem holds the fruit up" {
+test "fruit with two stems stays up when one is cut" {
   expect cut_picture(".B.B\n.B.B\n.GGG", 1, 1).pieces == pictures(["\n.B"])
 }
 

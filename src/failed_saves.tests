@@ -58,7 +58,8 @@ test "Ctrl-Z tries a failed save again" with scenarios {
   })
 }
 
-test "if that fails too, it still suspends, and the warning is there afterward" with scenarios {
+test "Ctrl-Z suspends the game even if its save fails, and the warning is there afterward"
+    with scenarios {
   at_home(() => {
     game = on_a_failing_disk(:full)
     suspend(game)

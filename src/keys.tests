@@ -47,7 +47,7 @@ test "each direction key cuts the paper that she faces with Shift, and not witho
   expect player.game == game_just_after("{to_face_paper} {letters[0]}")
 }
 
-test "Shift makes no difference to any other key" {
+test "Shift makes no difference to a key that isn't a direction" {
   for letter in "BCEFGIMNOPQRTUVXYZ".chars {
     expect command_for(:char(letter)) == command_for(:char(letter.lower_ascii()))
   }

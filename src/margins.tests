@@ -84,7 +84,7 @@ test "the side panel pictures the shape that she would cut" {
   }
 }
 
-test "the picture is joined to the chosen shape's name, and all of it shows" {
+test "the chosen shape's picture is joined to its name, and all of it shows" {
   (number, name, cells) = each((1, "strip", 4), (2, "hook", 4), (3, "square", 4), (4, "clover", 5))
   var player = Player.new(6)
   player.press("{number}" + each("", "f"))

@@ -28,7 +28,8 @@ test "saving goes on in the book that was opened, when its link is pointed at an
   })
 }
 
-test "the same goes for a link to the book's folder" with scenarios {
+test "saving goes on in the book that was opened, when the link to its folder is repointed"
+    with scenarios {
   with_two_books(() => {
     io.make_folders("x")
     io.make_folders("y")

@@ -114,7 +114,7 @@ test "with no home, only the usual book is refused" with scenarios {
   })
 }
 
-test "both options together are a usage error" with scenarios {
+test "--book and --no-save together are a usage error" with scenarios {
   at_home(() => {
     expect scenarios.run_command("--book a --no-save").exit_code == 2
     expect read_file_bytes("a") is none

@@ -96,7 +96,7 @@ test "the usual book is under XDG_STATE_HOME, or if that's unset or empty, under
   expect io.exists("/deep/state/offcut-country/book")
 }
 
-test "with neither, it has no home" {
+test "with neither XDG_STATE_HOME nor HOME, the usual book has no home" {
   if each(true, false) { Env.vars["HOME"] = "" }
   expect usual_path() fails Refusal { reason: :no_home, .. }
 }
@@ -201,7 +201,7 @@ test "what a failed save left is the game's own, even if the disk was then away 
   expect book.decode(io.read("a")) == on_page(3)
 }
 
-test "a folder or a pipe in the book's place is an outside change too" {
+test "a folder or a pipe in the book's place counts as an outside change" {
   var (opened, game) = open("a")
   io.remove("a")
   if each(true, false) { io.make_folders("a") } else { file_details.make_pipe("a", 0o600) }

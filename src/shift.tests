@@ -14,7 +14,7 @@ fn gaps_on(screen: Screen) -> List<Spot> {
   grid.spots().filter(spot => screen.above(spot) is :bare | :girl)
 }
 
-test "one press snips, and steps in from the gate" {
+test "one press with Shift snips, and steps in from the gate" {
   key = each("D", "L", "\x1b[1;2C")
   expect_girl(key, "♀✂", column: 1, row: 6, snips: 1)
   screen = landed_screen_after(key)
@@ -29,7 +29,7 @@ test "at the gate, neither a small letter nor Shift any other way cuts" {
   expect_girl(each("d", "WAS"), "♀✂", column: 0, row: 6, snips: 0)
 }
 
-test "she only snips where paper is in her way, and one undo takes back a snip and its step" {
+test "Shift only snips where paper is in her way, and one undo takes back a snip and its step" {
   expect_girl("DDDD", "♀✂", column: 4, row: 6, snips: 1)
   expect landed_screen_after("DDDDd") == landed_screen_after("DDDD")
   expect_girl("DDDDdD", "♀✂", column: 5, row: 6, snips: 2)
@@ -37,7 +37,7 @@ test "she only snips where paper is in her way, and one undo takes back a snip a
   expect landed_screen_after("DDDDdDuu") == landed_screen_after("")
 }
 
-test "she cuts her way to the far edge, and drops without a snip" {
+test "with Shift she cuts her way to the far edge, and drops without a snip" {
   to_the_edge = "n" + "D".repeat(24)
   expect_girl(to_the_edge, "♀✂", column: 24, row: 7, snips: 6)
   screen = landed_screen_after(to_the_edge + "D")
@@ -46,7 +46,7 @@ test "she cuts her way to the far edge, and drops without a snip" {
   expect screen.places_of("Snips 6") == [(57, 3)]
 }
 
-test "the frame stops her, and the paper that she was facing isn't cut" {
+test "Shift toward the frame stops her there, and doesn't cut the paper that she was facing" {
   expect_girl("DwAA", "✂♀", column: 1, row: 6, snips: 1)
 }
 

@@ -127,7 +127,7 @@ test "a key that's never finished takes nothing that couldn't be its tail" with 
   })
 }
 
-test "Ctrl-C works in the middle of a key, and P after Esc" with scenarios {
+test "Ctrl-C works in the middle of a key, and P turns the page after Esc" with scenarios {
   at_home(() => {
     game = start_in_the_forest()
     send(game, "n\x1b|P", 80ms)

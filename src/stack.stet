@@ -43,7 +43,7 @@ pub fn Stack.for_each(self, visit: fn(T)) {
   for item in @top { visit(item) }
 }
 
-test "it acts as a list does, across chunks" (runs: List<i8>) {
+test "a stack acts as a list does, across chunks" (runs: List<i8>) {
   var stack = Stack<Int>(), list = List<Int>()
   for run in runs {
     for _ in 0..-Int(run) { expect stack.pop() == list.pop() }

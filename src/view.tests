@@ -78,7 +78,7 @@ test "q goes back from the help, and the game is still there" {
   expect not player.has_quit() and player.look().text.contains("★")
 }
 
-test "so does any other key, and nothing has changed" {
+test "any key goes back from the help, and changes nothing else" {
   var player = player_just_after(" dddd")
   before = player.game
 

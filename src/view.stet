@@ -29,7 +29,7 @@ pub fn show(edit game: App, palette: ColorSupport) {
     } else {
       // The game takes no keys here, so that nothing is cut unseen.
       ui.text("Please enlarge the terminal to {columns} by {rows}, or press q to quit.")
-      if Autosave.has_failed() { ui.text(warning) }
+      if Autosave.should_warn() { ui.text(warning) }
       quit_on_q()
     }
   })
@@ -59,7 +59,7 @@ fn draw_centered(edit screen: Frame, game: App, palette: ColorSupport) {
   draw(edit frame, game)
 
   // The game and the help both leave this place blank.
-  if Autosave.has_failed() { frame.put(margins.side, 1, warning, tiles.alarm) }
+  if Autosave.should_warn() { frame.put(margins.side, 1, warning, tiles.alarm) }
   if palette == :ansi16 { tiles.darken_prints(edit frame) }
   clear(edit screen)
   screen.put_frame((screen.columns - columns) / 2, (screen.rows - rows) / 2, frame)

@@ -38,10 +38,14 @@ pub WholeKeys is ScreenIo {
 pub shared port Pieces = Joiner { receive, time_left, time_out, take_ready }
 default Pieces = Joiner {}
 
+// A long key is an Esc, or with Alt two, and then a sequence such as `[D`. It's spent once its Esc
+// has been passed on alone. That may have closed the help, so the rest of it must do nothing more.
+type State = between_keys | after_escape | in_sequence | after_spent_escape | in_spent_sequence
+
 pub type Joiner {
   ready: List<u8> = [],
-  unfinished: List<u8> = [],  // from the Esc that began it, or with Alt there may be two
-  has_counted_as_escape: Bool = false,
+  state: State = :between_keys,
+  held: List<u8> = [],  // the key so far
   last_input: MonotonicTime? = none,
 }
 
@@ -51,54 +55,84 @@ pub fn Joiner.receive(edit self, input: [u8], now: MonotonicTime) {
 }
 
 fn Joiner.add(edit self, byte: u8) {
-  if @unfinished.last() == escape {
-    if byte is '[' | 'O' { return @unfinished.push(byte) }
-    if byte != escape or @has_counted_as_escape { @finish() }
-  } else if not @unfinished.is_empty() {
-    if byte is ' '..='~' {
-      @unfinished.push(byte)
+  match @state {
+    :between_keys => @begin_key(byte)
+    :after_escape if byte == escape => @hold(byte, :after_escape)
+    :after_escape if begins_sequence(byte) => @hold(byte, :in_sequence)
+    :after_spent_escape if begins_sequence(byte) => @hold(byte, :in_spent_sequence)
+    :in_sequence if is_printable(byte) => {
+      @held.push(byte)
+      if is_whole(@held) { @pass_on_held() }
+    }
+    :in_spent_sequence if is_printable(byte) => {
+      @held.push(byte)
 
-      // rxvt ends some keys with $, and the Linux console begins some with two brackets.
-      if byte is '@'..='~' | '$' and not @unfinished.ends_with("\x1b[[") { @finish() }
-      return
+      // A paste has to begin and end, however slowly its marks arrive.
+      if is_paste_mark(@held) { @pass_on_held() } else if is_whole(@held) { @drop_held() }
     }
 
-    @forget()
+    // This is Alt with an ordinary key, which the library can read.
+    :after_escape => {
+      @pass_on_held()
+      @ready.push(byte)
+    }
+
+    // What's held will never be finished, and this byte begins something else.
+    :in_sequence | :after_spent_escape | :in_spent_sequence => {
+      @drop_held()
+      @begin_key(byte)
+    }
   }
-
-  if byte == escape { @unfinished.push(byte) } else { @ready.push(byte) }
 }
 
-// A key whose Esc may have closed the help does no more. But a paste has to begin and end.
-fn Joiner.finish(edit self) {
-  if not @has_counted_as_escape or paste_marks.any(mark => @unfinished.ends_with(mark)) {
-    @ready.extend(@unfinished)
-  }
-
-  @forget()
+fn Joiner.begin_key(edit self, byte: u8) {
+  if byte == escape { @hold(byte, :after_escape) } else { @ready.push(byte) }
 }
 
-fn Joiner.forget(edit self) {
-  @unfinished.clear()
-  @has_counted_as_escape = false
+fn begins_sequence(byte: u8) -> Bool { byte is '[' | 'O' }
+
+fn is_printable(byte: u8) -> Bool { byte is ' '..='~' }
+
+// By the standard, a sequence's numbers and punctuation come before @ in ASCII, and any later byte
+// ends it. But rxvt ends some keys with $, and the Linux console begins some with two brackets.
+fn is_whole(key: [u8]) -> Bool {
+  key.last() is some('@'..='~' | '$') and not key.ends_with("\x1b[[")
 }
 
-fn Joiner.is_holding_escape(self) -> Bool {
-  @unfinished.last() == escape and not @has_counted_as_escape
+fn is_paste_mark(key: [u8]) -> Bool { paste_marks.any(mark => key.ends_with(mark)) }
+
+fn Joiner.hold(edit self, byte: u8, next: State) {
+  @held.push(byte)
+  @state = next
+}
+
+fn Joiner.pass_on_held(edit self) {
+  @ready.extend(@held)
+  @drop_held()
+}
+
+fn Joiner.drop_held(edit self) {
+  @held.clear()
+  @state = :between_keys
 }
 
 // How long to wait for input before calling `time_out`. There's always time to look, since the rest
 // of a key may have come while the game was busy.
 pub fn Joiner.time_left(self, now: MonotonicTime) -> Duration {
-  if @unfinished.is_empty() { return forever }
+  patience = match @state {
+    :between_keys => return forever
+    :after_escape => escape_delay
+    :in_sequence | :after_spent_escape | :in_spent_sequence => longest_pause
+  }
+
   since = @last_input else panic("only input begins a key")
-  max(since + (if @is_holding_escape() { escape_delay } else { longest_pause }) - now, 5ms)
+  max(since + patience - now, 5ms)
 }
 
 pub fn Joiner.time_out(edit self) {
-  if not @is_holding_escape() { return @forget() }
+  if @state != :after_escape { return @drop_held() }
   @ready.extend(escape_key)
-  @has_counted_as_escape = true
+  @state = :after_spent_escape
 }
 
 pub fn Joiner.take_ready(edit self, max_bytes: Size) -> List<u8> {

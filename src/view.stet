@@ -1,12 +1,12 @@
 // The screen, and the way from a key to the game.
 import colors { ColorSupport }
 import extra/term_ui as ui
-import extra/tui { Frame, Style }
-import ./app { App, Command }
+import extra/tui { Event, Frame }
+import ./app { App }
 import ./autosave { Autosave }
 import ./board
 import ./help
-import ./keys
+import ./keys { Showing }
 import ./margins
 import ./motion
 import ./tiles
@@ -17,40 +17,38 @@ const warning = "Not saved"
 
 // This runs again after every key or timer, so it changes the game only inside a handler.
 pub fn show(edit game: App, palette: ColorSupport) {
-  // A suspended game can't save, and may be killed long afterward. The key goes on to suspend it.
-  ui.intercept_keys(event => {
-    if event is :key(:char('z'), :ctrl) { autosave.catch_up(game) }
-    false
-  })
-
   ui.with_size((width, height) => {
-    if width >= columns and height >= rows {
-      play(edit game, palette)
+    has_room = width >= columns and height >= rows
+    ui.on_event(event => handle(edit game, event, has_room))
+    if has_room {
+      if game.in_motion is not none and ui.every("motion", motion.tick) { game.advance_motion() }
+      ui.canvas((edit screen) => draw_centered(edit screen, game, palette))
     } else {
-      // The game takes no keys here, so that nothing is cut unseen.
       ui.text("Please enlarge the terminal to {columns} by {rows}, or press q to quit.")
       if Autosave.should_warn() { ui.text(warning) }
-      quit_on_q()
     }
   })
 }
 
-fn quit_on_q() {
-  if ui.is_pressed(:char('q')) or ui.is_pressed(:char('Q')) { ui.quit() }
-}
+// Returns false if the event is left for the library.
+fn handle(edit game: App, event: Event, has_room: Bool) -> Bool {
+  showing: Showing = if game.is_showing_help { :help } else { :game }
+  action = keys.action_for(event, if has_room { showing } else { :too_small }) else return false
+  match action {
+    :run(command) => {
+      game.run(command)
+      Autosave.offer(game)
+    }
+    :quit => ui.quit()
 
-fn play(edit game: App, palette: ColorSupport) {
-  if not game.is_showing_help { quit_on_q() }
-  ui.on_event(event => {
-    key = keys.pressed(event) else return false
-    command: Command? = if game.is_showing_help { :toggle_help } else { keys.command_for(key) }
-    game.run(command else return false)
-    Autosave.offer(game)
-    true
-  })
+    // A suspended game can't save, and may be killed long afterward.
+    :save_before_suspending => {
+      autosave.catch_up(game)
+      return false
+    }
+  }
 
-  if game.in_motion is not none and ui.every("motion", motion.tick) { game.advance_motion() }
-  ui.canvas((edit screen) => draw_centered(edit screen, game, palette))
+  true
 }
 
 fn draw_centered(edit screen: Frame, game: App, palette: ColorSupport) {

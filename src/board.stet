@@ -5,24 +5,13 @@ import ./confetti
 import ./draft
 import ./grid { Direction, Spot, height, width }
 import ./journey { Journey, Place, Plan }
+import ./layout { Point, between, forest_top, left, nearest, offcuts_top, point_of, right }
 import ./motion { Flutter, Motion }
 import ./outlook
 import ./pages { Page }
 import ./paper { Paper }
 import ./sheet { Sheet }
 import ./tiles { Tile }
-
-// Where the first cell of each sheet is on the screen.
-pub const left = 4
-pub const forest_top = 2
-pub const offcuts_top = 13
-
-const right = left + 2 * width
-
-// A column and a row of the screen.
-type Point = (Int, Int)
-
-fn point_of(top: Int, spot: Spot) -> Point { (left + 2 * spot.column, top + spot.row) }
 
 fn put(edit frame: Frame, point: Point, tile: Tile) {
   frame.put(point.0, point.1, tile.text, tile.style)
@@ -150,12 +139,4 @@ fn point_of_place(place: Place, page: Page) -> Point {
     :below(spot) | :soaked(spot) | :fallen(spot) => point_of(offcuts_top, spot)
     :home => (left - 2, offcuts_top + page.home_row)
   }
-}
-
-fn between(from: Point, to: Point, progress: F64) -> Point {
-  (from.0 + nearest(F64(to.0 - from.0) * progress), from.1 + nearest(F64(to.1 - from.1) * progress))
-}
-
-pub fn nearest(distance: F64) -> Int {
-  distance.round().to_int() else panic("a distance on the screen is small")
 }

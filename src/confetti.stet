@@ -1,7 +1,7 @@
 // Draws a celebration. It stays on the two sheets, so the scores and the hint can still be read.
 import extra/tui { Color, Frame, Style }
-import ./board { forest_top, left, offcuts_top }
 import ./grid { Row, height, width }
+import ./layout { forest_top, left, nearest, offcuts_top }
 import ./motion { Celebration }
 import ./tiles
 
@@ -24,14 +24,14 @@ fn draw_fountain(edit frame: Frame, door: Int, progress: F64) {
   for scrap in 0..18 {
     (reach, lift) = (F64(4 + 2 * scrap), F64(1 + scrap * 3 % 7))
     rise = lift * 4.0 * progress * (1.0 - progress)
-    put_scrap(edit frame, scrap, left + board.nearest(reach * progress), door - board.nearest(rise))
+    put_scrap(edit frame, scrap, left + nearest(reach * progress), door - nearest(rise))
   }
 }
 
 // Scraps start above the forest, and have all fallen past the lower sheet by the end.
 fn draw_shower(edit frame: Frame, progress: F64) {
   depth = 31
-  fallen = board.nearest(F64(depth + offcuts_top + height) * progress)
+  fallen = nearest(F64(depth + offcuts_top + height) * progress)
   for scrap in 0..200 {
     put_scrap(edit frame, scrap, left + scrap * 29 % (2 * width), fallen - scrap.pow(2) / 7 % depth)
   }

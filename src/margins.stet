@@ -2,9 +2,9 @@
 import extra/tui { Color, Frame, Style }
 import ./app { App }
 import ./attempt { Attempt }
-import ./board
 import ./grid { Offset, Spot }
 import ./journey { Journey }
+import ./layout
 import ./outlook { Mood }
 import ./paper { Ground, Paper }
 import ./scissors { Scissors }
@@ -26,12 +26,12 @@ const key_help: List<(Text, Text)> = [
 
 pub fn draw(edit frame: Frame, game: App) {
   journey = game.attempt().journey
-  frame.put(board.left - 1, 0, "{game.open_page + 1}. {journey.page.title}", tiles.heading)
+  frame.put(layout.left - 1, 0, "{game.open_page + 1}. {journey.page.title}", tiles.heading)
   frame.put(side, 0, "THE OFFCUT COUNTRY", on_desk(tiles.wood))
   draw_scores(edit frame, 2, game)
   draw_shapes(edit frame, 6, game.attempt())
-  draw_draft(edit frame, board.offcuts_top - 1, journey)
-  draw_legend(edit frame, board.offcuts_top + 1)
+  draw_draft(edit frame, layout.offcuts_top - 1, journey)
+  draw_legend(edit frame, layout.offcuts_top + 1)
 
   message = outlook.message(journey, game.is_finished())
   frame.put(1, 22, message.text, on_desk(color_of(message.mood)))
@@ -93,7 +93,7 @@ fn draw_picture(edit frame: Frame, row: Int, scissors: Scissors) {
 }
 
 fn draw_draft(edit frame: Frame, row: Int, journey: Journey) {
-  frame.put(board.left, row, "Draft ", on_desk(faint))
+  frame.put(layout.left, row, "Draft ", on_desk(faint))
   frame.append(arrows(journey.gust()), tiles.heading)
   for later in 1..journey.page.gusts.size {
     frame.append("  then {arrows(journey.gust(later))}", on_desk(faint))

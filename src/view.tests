@@ -1,4 +1,5 @@
 import ./grid
+import ./layout
 import ./player { Player, player_just_after, text_just_after }
 import ./solutions
 
@@ -109,7 +110,7 @@ test "no timer runs while nothing moves, or after an undo" {
 test "a piece becomes ground only once it has fluttered down" {
   film = film_after(" ")
   expect film.size == 25 and rows_of('"', film[..24]).is_empty()
-  expect rows_of('"', film[24..]) == [board.offcuts_top + 5]
+  expect rows_of('"', film[24..]) == [layout.offcuts_top + 5]
 }
 
 test "she's seen all the way down her drop" {

@@ -13,90 +13,92 @@ import ./paper { Paper }
 import ./sheet { Sheet }
 import ./tiles { Tile }
 
-fn put(edit frame: Frame, point: Point, tile: Tile) {
-  frame.put(point.0, point.1, tile.text, tile.style)
+fn put(edit screen: Frame, point: Point, tile: Tile) {
+  screen.put(point.0, point.1, tile.text, tile.style)
 }
 
-fn put_sheet(edit frame: Frame, top: Int, sheet: Sheet, tile_for: fn(Paper, Spot) -> Tile) {
+fn put_sheet(edit screen: Frame, top: Int, sheet: Sheet, tile_for: fn(Paper, Spot) -> Tile) {
   for spot in grid.spots() {
-    if sheet.at(spot) is some(paper) { put(edit frame, point_of(top, spot), tile_for(paper, spot)) }
+    if sheet.at(spot) is some(paper) {
+      put(edit screen, point_of(top, spot), tile_for(paper, spot))
+    }
   }
 }
 
-pub fn draw(edit frame: Frame, journey: Journey, plan: Plan?, in_motion: Motion?) {
+pub fn draw(edit screen: Frame, journey: Journey, plan: Plan?, in_motion: Motion?) {
   for top in [forest_top, offcuts_top] {
-    for spot in grid.spots() { put(edit frame, point_of(top, spot), tiles.bare()) }
+    for spot in grid.spots() { put(edit screen, point_of(top, spot), tiles.bare()) }
   }
 
-  draw_frame(edit frame, journey.page.gate_row)
-  draw_house(edit frame, journey.page.home_row)
-  put_sheet(edit frame, forest_top, journey.forest, tiles.forest)
+  draw_wooden_frame(edit screen, journey.page.gate_row)
+  draw_house(edit screen, journey.page.home_row)
+  put_sheet(edit screen, forest_top, journey.forest, tiles.forest)
   landed = if in_motion?.subject is some(:paper(flutter)) {
     flutter.beneath
   } else {
     journey.offcuts
   }
 
-  put_sheet(edit frame, offcuts_top, landed, tiles.ground)
+  put_sheet(edit screen, offcuts_top, landed, tiles.ground)
   if in_motion is some(moving) and moving.subject is :paper(flutter) {
-    draw_flutter(edit frame, flutter, moving.progress())
+    draw_flutter(edit screen, flutter, moving.progress())
   }
 
   // The next cut is drawn over whatever is still in the air, so that it's never hidden.
-  if plan is some(next) { draw_plan(edit frame, next) }
-  if journey.is_cutting() { draw_drops(edit frame, journey) }
+  if plan is some(next) { draw_plan(edit screen, next) }
+  if journey.is_cutting() { draw_drops(edit screen, journey) }
   if in_motion is some(moving) and moving.subject is :confetti(celebration) {
-    confetti.draw(edit frame, celebration, journey.page.home_row, moving.progress())
+    confetti.draw(edit screen, celebration, journey.page.home_row, moving.progress())
   }
 
-  draw_girl(edit frame, journey, in_motion)
+  draw_girl(edit screen, journey, in_motion)
 }
 
-fn draw_frame(edit frame: Frame, gate_row: grid.Row) {
+fn draw_wooden_frame(edit screen: Frame, gate_row: grid.Row) {
   style = tiles.on_desk(tiles.wood)
-  frame.put(left - 1, forest_top - 1, "▄".repeat(2 * width + 2), style)
-  frame.put(left - 1, forest_top + height, "▀".repeat(2 * width + 2), style)
+  screen.put(left - 1, forest_top - 1, "▄".repeat(2 * width + 2), style)
+  screen.put(left - 1, forest_top + height, "▀".repeat(2 * width + 2), style)
   for row in 0..height {
-    if row != gate_row { frame.put(left - 1, forest_top + row, "█", style) }
-    frame.put(right, forest_top + row, "█", style)
+    if row != gate_row { screen.put(left - 1, forest_top + row, "█", style) }
+    screen.put(right, forest_top + row, "█", style)
   }
 }
 
-fn draw_house(edit frame: Frame, home_row: grid.Row) {
-  frame.put(0, offcuts_top + home_row - 1, "▄██▄", tiles.on_desk(tiles.red))
-  frame.put(0, offcuts_top + home_row, "▫ ∩ ", Style {
+fn draw_house(edit screen: Frame, home_row: grid.Row) {
+  screen.put(0, offcuts_top + home_row - 1, "▄██▄", tiles.on_desk(tiles.red))
+  screen.put(0, offcuts_top + home_row, "▫ ∩ ", Style {
     color: tiles.cream,
     background: tiles.desk,
     reverse: true,
   })
 }
 
-fn draw_plan(edit frame: Frame, plan: Plan) {
+fn draw_plan(edit screen: Frame, plan: Plan) {
   for order, piece in plan.cut.pieces {
-    put_sheet(edit frame, forest_top, piece, (paper, _) => if order == 0 {
+    put_sheet(edit screen, forest_top, piece, (paper, _) => if order == 0 {
       tiles.to_be_cut(paper)
     } else {
       tiles.to_come_loose(paper)
     })
   }
 
-  put_sheet(edit frame, offcuts_top, plan.preview(), (paper, _) => tiles.ghost(paper))
+  put_sheet(edit screen, offcuts_top, plan.preview(), (paper, _) => tiles.ghost(paper))
 }
 
 // Marks the rows where a drop leads home and, once she's at the edge, where she would come down.
-fn draw_drops(edit frame: Frame, journey: Journey) {
+fn draw_drops(edit screen: Frame, journey: Journey) {
   if journey.place is :above(spot) and spot.is_on_far_edge() {
-    frame.put(right, offcuts_top + spot.row, "◁♀", tiles.on_desk(tiles.cream))
+    screen.put(right, offcuts_top + spot.row, "◁♀", tiles.on_desk(tiles.cream))
   }
 
   for spot in outlook.good_drops(journey) {
-    frame.put(right, forest_top + spot.row, "►", tiles.on_desk(tiles.green))
-    frame.put(right, offcuts_top + spot.row, "◄", tiles.on_desk(tiles.green))
+    screen.put(right, forest_top + spot.row, "►", tiles.on_desk(tiles.green))
+    screen.put(right, offcuts_top + spot.row, "◄", tiles.on_desk(tiles.green))
   }
 }
 
 // Each cell heads for its mirrored place, so a piece narrows and turns over on the way down.
-fn draw_flutter(edit frame: Frame, flutter: Flutter, progress: F64) {
+fn draw_flutter(edit screen: Frame, flutter: Flutter, progress: F64) {
   for order, piece in flutter.pieces {
     shift = draft.shift_of(piece, flutter.gust)
     sway = nearest(5.0 * (pi * progress).sin() * (3.0 * pi * progress + F64(order)).sin())
@@ -104,12 +106,12 @@ fn draw_flutter(edit frame: Frame, flutter: Flutter, progress: F64) {
       paper = piece.at(spot) else continue
       end = spot.mirrored().moved(shift) else panic("a shift keeps its piece on the sheet")
       (column, row) = between(point_of(forest_top, spot), point_of(offcuts_top, end), progress)
-      put(edit frame, (column + sway, row), tiles.forest(paper, spot))
+      put(edit screen, (column + sway, row), tiles.forest(paper, spot))
     }
   }
 }
 
-fn draw_girl(edit frame: Frame, journey: Journey, in_motion: Motion?) {
+fn draw_girl(edit screen: Frame, journey: Journey, in_motion: Motion?) {
   var point = point_of_place(journey.place, journey.page.value)
   if in_motion is some(moving) and moving.subject is :girl(from) {
     point = between(point_of_place(from, journey.page.value), point, moving.progress())
@@ -122,7 +124,7 @@ fn draw_girl(edit frame: Frame, journey: Journey, in_motion: Motion?) {
     :fallen(_) => "♀?"
   }
 
-  put(edit frame, point, tiles.girl(text))
+  put(edit screen, point, tiles.girl(text))
 }
 
 table girl_facing(facing: Direction) -> Str {

@@ -8,44 +8,49 @@ import ./tiles
 const marks: List<Text> = ["✦", "◆", "✿"]
 const colors: List<Color> = [:rgb(255, 214, 80), :rgb(255, 130, 170), tiles.green, tiles.cream]
 
-pub fn draw(edit frame: Frame, celebration: Celebration, home_row: Row, progress: F64) {
-  draw_fountain(edit frame, offcuts_top + home_row, progress)
+pub fn draw(edit screen: Frame, celebration: Celebration, home_row: Row, progress: F64) {
+  draw_fountain(edit screen, offcuts_top + home_row, progress)
   match celebration {
-    :page_won => draw_banner(edit frame, "Hooray!")
+    :page_won => draw_banner(edit screen, "Hooray!")
     :book_won => {
-      draw_shower(edit frame, progress)
-      draw_banner(edit frame, "H O O R A Y !   Every page is won!")
+      draw_shower(edit screen, progress)
+      draw_banner(edit screen, "H O O R A Y !   Every page is won!")
     }
   }
 }
 
 // Scraps fly up from her door, and fall back.
-fn draw_fountain(edit frame: Frame, door: Int, progress: F64) {
+fn draw_fountain(edit screen: Frame, door: Int, progress: F64) {
   for scrap in 0..18 {
     (reach, lift) = (F64(4 + 2 * scrap), F64(1 + scrap * 3 % 7))
     rise = lift * 4.0 * progress * (1.0 - progress)
-    put_scrap(edit frame, scrap, left + nearest(reach * progress), door - nearest(rise))
+    put_scrap(edit screen, scrap, left + nearest(reach * progress), door - nearest(rise))
   }
 }
 
 // Scraps start above the forest, and have all fallen past the lower sheet by the end.
-fn draw_shower(edit frame: Frame, progress: F64) {
+fn draw_shower(edit screen: Frame, progress: F64) {
   depth = 31
   fallen = nearest(F64(depth + offcuts_top + height) * progress)
   for scrap in 0..200 {
-    put_scrap(edit frame, scrap, left + scrap * 29 % (2 * width), fallen - scrap.pow(2) / 7 % depth)
+    put_scrap(
+      edit screen,
+      scrap,
+      left + scrap * 29 % (2 * width),
+      fallen - scrap.pow(2) / 7 % depth,
+    )
   }
 }
 
-fn put_scrap(edit frame: Frame, scrap: Size, column: Int, row: Int) {
+fn put_scrap(edit screen: Frame, scrap: Size, column: Int, row: Int) {
   if [forest_top, offcuts_top].any(top => top <= row < top + height) {
-    frame.put(column, row, marks[scrap % marks.size], tiles.on_desk(colors[scrap % colors.size]))
+    screen.put(column, row, marks[scrap % marks.size], tiles.on_desk(colors[scrap % colors.size]))
   }
 }
 
 // It hangs on the top of the frame.
-fn draw_banner(edit frame: Frame, words: Str) {
+fn draw_banner(edit screen: Frame, words: Str) {
   text = "  {words}  "
   style = Style { ..tiles.heading, reverse: true }
-  frame.put(left + width - text.size / 2, forest_top - 1, text, style)
+  screen.put(left + width - text.size / 2, forest_top - 1, text, style)
 }

@@ -26,9 +26,9 @@ const text = """
   Start it with --book PATH for another book, or with --no-save for none.
   """
 
-pub fn draw(edit frame: Frame) {
-  frame.put(4, 0, "THE OFFCUT COUNTRY", tiles.heading)
-  frame.append("  ✂" + " -".repeat(25), tiles.on_desk(tiles.wood))
-  for row, line in text.lines() { frame.put(4, 2 + row, line, tiles.on_desk(tiles.cream)) }
-  frame.put(4, 23, "Press any key to go back.", tiles.on_desk(tiles.faint))
+pub fn draw(edit screen: Frame) {
+  screen.put(4, 0, "THE OFFCUT COUNTRY", tiles.heading)
+  screen.append("  ✂" + " -".repeat(25), tiles.on_desk(tiles.wood))
+  for row, line in text.lines() { screen.put(4, 2 + row, line, tiles.on_desk(tiles.cream)) }
+  screen.put(4, 23, "Press any key to go back.", tiles.on_desk(tiles.faint))
 }

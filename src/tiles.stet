@@ -67,14 +67,14 @@ fn solid(paper: Paper) -> Style {
 
 // With only 16 colors, a shade of a paper comes out as the paper's own color, which hides its
 // print.
-pub fn darken_prints(edit frame: Frame) {
-  var lines = frame.runs()
+pub fn darken_prints(edit screen: Frame) {
+  var lines = screen.runs()
   for row, edit runs in lines {
     for edit run in runs {
       if run.style.reverse { run.style.background = desk }
     }
 
-    frame.put_row(0, row, runs)
+    screen.put_row(0, row, runs)
   }
 }
 

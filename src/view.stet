@@ -22,7 +22,7 @@ pub fn show(edit game: App, palette: ColorSupport) {
     ui.on_event(event => handle(edit game, event, has_room))
     if has_room {
       if game.in_motion is not none and ui.every("motion", motion.tick) { game.advance_motion() }
-      ui.canvas((edit screen) => draw_centered(edit screen, game, palette))
+      ui.canvas((edit terminal) => draw_centered(edit terminal, game, palette))
     } else {
       ui.text("Please enlarge the terminal to {columns} by {rows}, or press q to quit.")
       if Autosave.should_warn() { ui.text(warning) }
@@ -51,26 +51,26 @@ fn handle(edit game: App, event: Event, has_room: Bool) -> Bool {
   true
 }
 
-fn draw_centered(edit screen: Frame, game: App, palette: ColorSupport) {
-  var frame = Frame.new((columns, rows))
-  clear(edit frame)
-  draw(edit frame, game)
+fn draw_centered(edit terminal: Frame, game: App, palette: ColorSupport) {
+  var screen = Frame.new((columns, rows))
+  clear(edit screen)
+  draw(edit screen, game)
 
   // The game and the help both leave this place blank.
-  if Autosave.should_warn() { frame.put(margins.side, 1, warning, tiles.alarm) }
-  if palette == :ansi16 { tiles.darken_prints(edit frame) }
-  clear(edit screen)
-  screen.put_frame((screen.columns - columns) / 2, (screen.rows - rows) / 2, frame)
+  if Autosave.should_warn() { screen.put(margins.side, 1, warning, tiles.alarm) }
+  if palette == :ansi16 { tiles.darken_prints(edit screen) }
+  clear(edit terminal)
+  terminal.put_frame((terminal.columns - columns) / 2, (terminal.rows - rows) / 2, screen)
 }
 
 // The game brings its own background, since white paper wouldn't show on a light terminal.
-fn clear(edit frame: Frame) {
-  blanks = " ".repeat(frame.columns)
-  for row in 0..frame.rows { frame.put(0, row, blanks, tiles.on_desk(tiles.cream)) }
+fn clear(edit screen: Frame) {
+  blanks = " ".repeat(screen.columns)
+  for row in 0..screen.rows { screen.put(0, row, blanks, tiles.on_desk(tiles.cream)) }
 }
 
-fn draw(edit frame: Frame, game: App) {
-  if game.is_showing_help { return help.draw(edit frame) }
-  margins.draw(edit frame, game)
-  board.draw(edit frame, game.attempt().journey, game.attempt().plan(), game.in_motion)
+fn draw(edit screen: Frame, game: App) {
+  if game.is_showing_help { return help.draw(edit screen) }
+  margins.draw(edit screen, game)
+  board.draw(edit screen, game.attempt().journey, game.attempt().plan(), game.in_motion)
 }

@@ -17,9 +17,12 @@ data Stage { journey: Journey, moves: List<Move> }
 pub type Attempt {
   pub readonly journey: Journey,
   pub readonly scissors: Scissors,
-  pub readonly best: Size? = none,          // the fewest snips that have brought her home
-  moves: List<Move> = [],                   // since the last of `earlier`
-  earlier: Stack<Frozen<Stage>> = Stack(),  // It has no limit, and each key copies the game.
+  pub readonly best: Size? = none,  // the fewest snips that have brought her home
+  moves: List<Move> = [],           // since the last of `earlier`
+
+  // What undo can bring back. It's a Stack and not a List because it has no limit, and each key
+  // copies the game, so copies have to share it.
+  earlier: Stack<Frozen<Stage>> = Stack(),
 }
   claim every method except [snip, walk, undo, restart, begin_stage] { @has_same_trip(old self) }
 

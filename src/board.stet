@@ -101,7 +101,7 @@ fn draw_drops(edit screen: Frame, journey: Journey) {
 fn draw_flutter(edit screen: Frame, flutter: Flutter, progress: F64) {
   for order, piece in flutter.pieces {
     shift = draft.shift_of(piece, flutter.gust)
-    sway = nearest(5.0 * (pi * progress).sin() * (3.0 * pi * progress + F64(order)).sin())
+    sway = sway_of(order, progress)
     for spot in grid.spots() {
       paper = piece.at(spot) else continue
       end = spot.mirrored().moved(shift) else panic("a shift keeps its piece on the sheet")
@@ -109,6 +109,15 @@ fn draw_flutter(edit screen: Frame, flutter: Flutter, progress: F64) {
       put(edit screen, (column + sway, row), tiles.forest(paper, spot))
     }
   }
+}
+
+// How many columns a falling piece has swung aside. `order` puts it out of step with the rest.
+fn sway_of(order: Size, progress: F64) -> Int {
+  (widest, swings) = (5.0, 3.0)  // enough to look like paper, while it stays near its path
+
+  // This is 0 at both ends, so a piece leaves from its hole and lands where it was shown.
+  strength = (pi * progress).sin()
+  nearest(widest * strength * (swings * pi * progress + F64(order)).sin())
 }
 
 fn draw_girl(edit screen: Frame, journey: Journey, in_motion: Motion?) {

@@ -30,15 +30,14 @@ fn draw_fountain(edit screen: Frame, door: Int, progress: F64) {
 
 // Scraps start above the forest, and have all fallen past the lower sheet by the end.
 fn draw_shower(edit screen: Frame, progress: F64) {
-  depth = 31
+  scraps = 200  // enough to look thick, with the sheets still showing through
+  depth = 31    // in rows. That's more than both sheets, so for a while it covers them both.
   fallen = nearest(F64(depth + offcuts_top + height) * progress)
-  for scrap in 0..200 {
-    put_scrap(
-      edit screen,
-      scrap,
-      left + scrap * 29 % (2 * width),
-      fallen - scrap.pow(2) / 7 % depth,
-    )
+  for scrap in 0..scraps {
+    // 29 shares no factor with the number of columns, so each column gets its turn. The square
+    // keeps the scraps from lining up in diagonals, and dividing it mixes them further.
+    (across, behind) = (scrap * 29 % (2 * width), scrap.pow(2) / 7 % depth)
+    put_scrap(edit screen, scrap, left + across, fallen - behind)
   }
 }
 

@@ -49,6 +49,11 @@ table texture(ground: Ground) -> [Str; 3] {
   :water => ["~ ", " ~", "~~"]
 }
 
+fn color_of(paper: Paper) -> Color {
+  (r, g, b) = rgb(paper)
+  :rgb(r, g, b)
+}
+
 // Mixes a paper's color with this much gray.
 fn mixed(paper: Paper, gray: Int, percent: Int) -> Color {
   (r, g, b) = rgb(paper)
@@ -56,8 +61,6 @@ fn mixed(paper: Paper, gray: Int, percent: Int) -> Color {
 }
 
 fn mix(from: Int, to: Int, percent: Int) -> u8 { u8(from + (to - from) * percent / 100) }
-
-fn color_of(paper: Paper) -> Color { mixed(paper, 0, 0) }
 
 // Paper is drawn in reverse video, so that it's still solid on a terminal with no colors.
 fn solid(paper: Paper) -> Style {

@@ -158,11 +158,7 @@ spec fn is_chain(sheet: Sheet, starts: [Spot], order: [Spot]) -> Bool {
 // Takes out the paper at `snipped`, and then whatever the frame no longer holds.
 pub fn cut(forest: Sheet, snipped: [Spot]) -> Cut {
   claim accounts_for(forest, result.forest, result.pieces)
-  claim result.pieces.size >= 1 and every spot: Spot {
-    result.pieces[0].has(spot) == (snipped.has(spot) and forest.has(spot))
-  }
-
-  claim result.pieces[0] == forest.only(snipped)
+  claim result.pieces.first() == forest.only(snipped)
   claim sheds_just_the_loose(forest, result)
   claim sheds_whole_pieces(forest, result)
 

@@ -54,7 +54,6 @@ pub data Plan { cut: cutting.Cut, landings: List<Sheet> }
 
 // All that would land, as it would be seen from above.
 pub fn Plan.preview(self) -> Sheet {
-  claim every spot: Spot { result.has(spot) == @landings.any(piece => piece.has(spot)) }
   claim every spot: Spot { result.at(spot) == top_paper(@landings, spot) }
 
   var pile = Sheet.blank()

@@ -21,8 +21,6 @@ None.
 
 ## Other rules
 ### Cutting and crossing
-- The player chooses a shape, from a few that each page offers.
-- Home is just off the lower sheet's near edge.
 - Paper is joined by the sides of its cells, and not by corners. All four sides of the frame hold it.
 - A piece is mirrored left to right, about the middle of the sheet, and then shifted.
 - Loose pieces ride the same gust as the snipped one, and the edge stops each one separately.
@@ -39,7 +37,6 @@ None.
 - If a key's Esc comes 50 ms or more before the rest of it, the key counts as just Esc.
 
 ### The screen
-- Every page is open from the start. A won page shows ●, or ★ for par or better.
 - A green arrow is about the offcuts as they lie now. She may have to cut her way to it, and those pieces can spoil the way home.
 - At the far edge, the hint warns of a bad drop only while no row leads home.
 - Below, where it does nothing, the way that she faces isn't shown.

@@ -1,14 +1,28 @@
 # The Offcut Country
 
-A puzzle for the terminal. A paper girl cuts her way through a collage forest, and each piece that she snips flutters to the sheet below, mirrored and shifted by the draft. At the far edge she drops after them, and has to walk home with only the offcuts for ground. There are eight pages, each with a par to match.
+The Offcut Country is a puzzle game for the terminal. A paper girl cuts her way through a collage forest, and each piece that she snips flutters to the sheet below, mirrored and shifted by the draft. At the far edge she drops after them, and has to walk home with only the offcuts for ground. The game is a book of eight pages, and each page has a par, which is a number of snips to match.
+
+## A first game
+You need the Stet toolchain, and a UTF-8 terminal of at least 80 by 24. The game looks best with 256 colors or more. In this folder, build it and start a game that isn't saved:
 
     stet build
-    tmp/main
+    tmp/main --no-save
 
-It needs a UTF-8 terminal of at least 80 by 24, and looks best with 256 colors or more.
+It opens at the first page, The Pond. To win that, type these keys, with the capitals as shown. The first line cuts her out of the forest and drops her to the sheet below, and the second walks her home. Don't press Enter between them, and don't paste them, since the game ignores pasted text.
+
+    2fDDDWd1DDDDDDDD2DDD1DDDD2fDDDDDDSD
+    AAWAAAAAAAAAAAAAAAAAAAAASA
+
+The side panel now shows a `★` and `Best 7`, and the line under the lower sheet says:
+
+    Home in 7 snips! That's par. Press n to turn the page.
+
+Press `q` to quit. To play a game that's saved, run `tmp/main` with no options.
 
 ## Playing
-Face some paper: she shows as `♀✂` or `✂♀` facing right or left, and `♀▲` or `♀▼` facing up or down. `╳╳` marks what you would cut, `↓↓` what would come loose from the frame and fall too, and `▒▒` where it would all land (`▒/` as ice, `▒≈` as water). Later pieces cover earlier ones.
+She starts at a gate on the left of the forest, and her house is just off the left edge of the sheet below. Each page offers a few shapes to cut with. She shows as `♀✂` or `✂♀` when she faces right or left, and as `♀▲` or `♀▼` when she faces up or down.
+
+When she faces paper, `╳╳` marks what she would cut, and `↓↓` marks what would come loose from the frame and fall too. `▒▒` marks where it would all land, or `▒/` where it would be ice and `▒≈` where it would be water. Later pieces cover earlier ones.
 
 Green, gold and brown become grass. White becomes ice, on which she slides until she meets grass, the end of the paper, or water. Blue becomes water, and she can't swim. When the offcuts make a way home, a green arrow shows where to step off the right edge.
 
@@ -20,38 +34,40 @@ Green, gold and brown become grass. White becomes ice, on which she slides until
 | Tab or `1` to `4`, and `f` | choose a shape, and flip it |
 | `u`, `z` or Backspace | undo |
 | `r` | restart the page |
-| `n`, `p` | next page, previous page |
-| `?`, `q` | help, quit |
+| `n`, `p` | turn to the next page, or the previous one |
+| `?`, `q` | show the help, or quit |
 
-Hold Shift to cut her way through. Each cut is an ordinary snip, and one undo takes back both it and the step. If she isn't facing the paper yet, the first press only turns her, so that you see where it will land. Where there's no paper in the way, Shift makes no difference.
+Hold Shift to cut her way through. Each cut is an ordinary snip, and one undo takes back both it and the step. If she isn't facing the paper yet, the first press only turns her, so that you see where it will land. Where there's no paper in the way, Shift makes no difference. **Caps Lock makes `wasd` and `hjkl` cut,** since it turns them into capitals.
 
-**Caps Lock makes `wasd` and `hjkl` cut,** since it turns them into capitals.
+You can play the pages in any order. A page that you've won shows `●`, or `★` if you won it in par or better. If you're stuck, src/solutions.tests has the keys that win each page.
 
 Over a slow connection, an arrow or a function key may arrive in pieces. If they're less than a second apart, it does what the whole key does, or at most closes the help. Longer pauses can't be told from typing, so the end of such a key may then count as a letter, and even cut.
 
-If you're stuck, src/solutions.tests has the keys that win each page.
-
 ## Your book
-The game saves itself as you play, and opens where you left it, with every page's cuts, its best score and all that there is to undo. `q`, Ctrl-C, SIGTERM and a closed terminal lose nothing, and Ctrl-Z saves before it suspends. But SIGTERM, a closed terminal and Ctrl-Z wait only five seconds for a stalled disk, so what's unsaved by then can be lost. A kill loses at most the last second's play, so long as the disk takes well under a second to save.
+The game saves itself as you play, in a file that's called your book. It opens where you left it, with every page's cuts, her place and shape there, its best score and all that there is to undo. You lose nothing by leaving with `q`, Ctrl-C, SIGTERM or a closed terminal, and Ctrl-Z saves before it suspends.
 
-The usual book is `$XDG_STATE_HOME/offcut-country/book` or, if that variable is unset or empty, `~/.local/state/offcut-country/book`.
+The usual book is `$XDG_STATE_HOME/offcut-country/book` or, if that variable is unset or empty, `~/.local/state/offcut-country/book`. Two options change that:
 
-| Option | What it does |
-|-|-|
-| `--book PATH` | uses another file, in a folder that exists, for a second player or a fresh start. A missing or empty file is a new book |
-| `--no-save` | reads and writes no book |
+- `--book PATH` uses another file, for a second player or a fresh start. Its folder has to exist, and a missing or empty file is a new book.
+- `--no-save` reads and writes no book.
 
-If PATH is a link, or its folder is, the book is the file that it led to when the game opened. Beside a book is an empty file whose name ends in `.offcut-lock`, and while it's being saved, a hidden copy. Neither needs clearing away after a crash, unless the game was run as another user.
+A book that's damaged, isn't a book, can't be read or created, or is open in another game is refused with exit code 1, and left as it was.
 
-A book that's damaged, isn't a book, can't be read or created, or is open in another game is refused with exit code 1, and left as it was. If a save fails during play, the last good book stays, and the screen says "Not saved" until one succeeds. The game tries again after your next move, at Ctrl-Z, which suspends it either way, and at the end. If that last try fails it says so, and `q` exits with 1.
+If a save fails during play, the last good book stays, and every screen says "Not saved" until one succeeds. The game tries again after your next move, at Ctrl-Z, which suspends it either way, and at the end. If that last try fails it says so, and `q` exits with 1.
 
-A save goes ahead only if the file is missing, empty, or holds just what this game last read or wrote there, which includes what its own failed save left. Any other file, such as a restored backup or a second game's play, is left alone: the save fails, and the closing message says that the book was changed outside this game. Move that file away, and the next try succeeds. A change in the very instant of a save may be missed, and overwritten.
-
-If the book has been deleted or emptied, leaving or Ctrl-Z writes it again, even with no new play, and it's a failed save if that can't be done. But if everything was saved and another file has since taken its place, the game leaves that and quits quietly.
-
-A book holds the moves that you haven't undone, and opening it plays them again. So a later release that changes a page or a rule has to provide for old books.
+### Rare cases
+- **The game is killed.** You lose at most the last second's play, so long as the disk takes well under a second to save.
+- **The disk stalls.** SIGTERM, a closed terminal and Ctrl-Z wait only five seconds for it, so what's unsaved by then can be lost.
+- **Another file takes the book's place.** A save goes ahead only if the file is missing, empty, or holds just what this game last read or wrote there, which includes what its own failed save left. Any other file, such as a restored backup or a second game's play, is left alone. The save fails, and the closing message says that the book was changed outside this game. Move that file away, and the next try succeeds. If there was nothing new to save, the game quits quietly. A change in the very instant of a save may be missed, and overwritten.
+- **The book is deleted or emptied.** Leaving or Ctrl-Z writes it again, even with no new play, and it's a failed save if that can't be done.
+- **The book or its folder is a link.** The book is the file that the link led to when the game opened. But in a path such as `link/../book`, the link is followed again at each save, so pointing it elsewhere sends the saves elsewhere.
+- **You find other files beside the book.** An empty file whose name ends in `.offcut-lock` keeps other games out, and there's a hidden copy while the book is being saved. Neither needs clearing away after a crash, unless the game was run as another user.
+- **You give `--book` a lock file.** Since that's empty, the game takes it for a new book, and this lets a second game into the book that it locked.
+- **A later release changes a page or a rule.** A book holds the moves that you haven't undone, and opening it plays them again, so that release has to provide for old books.
 
 ## What's proved
+`stet prove` checks the proofs, and `stet test --scripts` runs the tests.
+
 A key gives the game a command, such as "walk left" or "undo". The proofs about play say what each command does. Reading the keys and drawing the screen are only tested, as are the tables of shapes, papers and pages.
 
 For any forest, draft and snip:
@@ -87,17 +103,17 @@ Opening a book writes to it only if the game has taken its lock, and has found i
 An arrow without Shift, or a small letter of `wasd` or `hjkl`, stands for a walk, and never for a cut. Which way each one sends her, and joining an arrow that arrives in pieces, are only tested.
 
 ## What's only tested
-- That a saved book opens, as just the game that was left. Tests compare the whole state, after each key of each solution and in random games, and open a book that the first release wrote.
-- That each way of leaving saves, what's refused, and the "Not saved" warning. Tests run the real program on a simulated machine, with kills, second games and a full, failing or slow disk, and cut the power at each step of a save. The built program is closed, killed and reopened, and opens 10,000 things to undo within two seconds.
-- That a save overwrites nothing but the game's own book, and that a deleted one comes back. Tests repoint links, run two games on one book, and mix saves and failed saves with outside changes at random.
-- That the end of a key which arrives in pieces is never taken as typing. Tests split each form of key at every place.
-- That the screen is true. Tests type at the real view and read it cell by cell, with their own table of marks and colors. They check the preview in solved and in random games, some with Shift held. In solved ones they also check both sheets, the girl, the house, the green arrows, the forecast and both ends of a piece's flight.
-- What each key does, with Shift and without: that it's read from the terminal, and chooses the shape that's then cut, turns the page, or gives the command that's proved above.
-- That every page can be won in its par. Par isn't always the fewest snips: The Brook and Lantern Night can be won in one fewer, and others might be.
-- Which cells each shape has, which ground each paper becomes, and the order of the gusts.
-- That each page's advice is true of that page.
-- The hints, the side panel, the stars, the celebrations, the animation's length, and putting the terminal back.
-- With 256 or 16 colors, that no mark has the color of its background, and that grass, ice and water never share a color. How well they stand out depends on the terminal's theme.
+- A saved book opens as just the game that was left. Tests compare the whole state, after each key of each solution and in random games, and open a book that the first release wrote.
+- Each way of leaving saves, a bad book is refused, and a failed save brings the "Not saved" warning. Tests run the real program on a simulated machine, with kills, second games and a full, failing or slow disk, and cut the power at each step of a save. The built program is closed, killed and reopened, and opens 10,000 things to undo within two seconds.
+- A save overwrites nothing but the game's own book, and a deleted one comes back. Tests repoint links, run two games on one book, and mix saves and failed saves with outside changes at random.
+- The end of a key that arrives in pieces is never taken as typing. Tests split each form of key at every place.
+- The screen is true. Tests type at the real view and read it cell by cell, with their own table of marks and colors. They check the preview in solved and in random games, some with Shift held. In solved ones they also check both sheets, the girl, the house, the green arrows, the forecast and both ends of a piece's flight.
+- Each key, with Shift and without, is read from the terminal and does its job. It chooses the shape that's then cut, turns the page, or gives the command that's proved above.
+- Every page can be won in its par. Par isn't always the fewest snips: The Brook and Lantern Night can be won in one fewer, and others might be.
+- Each shape has the right cells, each paper becomes the right ground, and the gusts come in order.
+- Each page's advice is true of that page.
+- With 256 or 16 colors, no mark has the color of its background, and grass, ice and water never share a color. How well they stand out depends on the terminal's theme.
+- Tests also cover the hints, the side panel, the stars, the celebrations, the animation's length, and putting the terminal back.
 
 ## What's checked at run time
 Working out a step or a snip is proved never to panic, and a step to end. The rest of the program isn't proved free of panics or endless loops, and the claims are about calls that return. Ranges that the compiler couldn't prove are checked at run time.

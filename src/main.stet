@@ -8,7 +8,7 @@ import terminal
 import unix { SignalKind }
 import extra/term_ui as ui
 import ./app { App }
-import ./autosave { Autosave }
+import ./autosave
 import ./shelf { OpenBook }
 import ./split_keys { WholeKeys }
 import ./view
